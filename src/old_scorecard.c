@@ -1,0 +1,93 @@
+// The C side of old_scorecard.stet. It only converts values: all the scoring is in legacy/.
+// files: legacy
+// cc: -Ilegacy legacy/scorecard.c
+#include <stdlib.h>
+#include "scorecard.h"
+#include "stet.h"
+
+static const enum sc_kind old_kinds[] = {
+  [Kind_fair] = SC_FAIR,
+  [Kind_wide] = SC_WIDE,
+  [Kind_no_ball] = SC_NO_BALL,
+  [Kind_no_ball_bye] = SC_NO_BALL_BYE,
+  [Kind_bye] = SC_BYE,
+  [Kind_leg_bye] = SC_LEG_BYE,
+};
+
+static IntOrNone unless_equal(long long value, long long missing) {
+  return (IntOrNone){.is_some = value != missing, .value = value};
+}
+
+static struct sc_ball to_old_ball(Ball ball) {
+  return (struct sc_ball){
+    .bowler = ball.bowler,
+    .batter = ball.batter,
+    .out = ball.out.is_some ? ball.out.value : SC_NOBODY,
+    .kind = old_kinds[ball.kind_],
+    .runs = (unsigned char)ball.runs,
+  };
+}
+
+static struct sc_figures to_old_figures(Figures figures) {
+  return (struct sc_figures){
+    .runs = figures.runs,
+    .balls_faced = figures.balls_faced,
+    .outs = figures.outs,
+    .overs = figures.overs,
+    .conceded = figures.conceded,
+    .wickets = figures.wickets,
+    .maidens = figures.maidens,
+  };
+}
+
+static Figures from_old_figures(struct sc_figures figures) {
+  return (Figures){
+    .runs = figures.runs,
+    .balls_faced = figures.balls_faced,
+    .outs = figures.outs,
+    .overs = figures.overs,
+    .conceded = figures.conceded,
+    .wickets = figures.wickets,
+    .maidens = figures.maidens,
+  };
+}
+
+static Card old_scorecard_score(int64_t player_count, BallList balls) {
+  struct sc_card card = {
+    .players = stet_allocate(player_count * sizeof(struct sc_player)),
+    .player_count = player_count,
+  };
+  for (size_t i = 0; i < balls.size; i++) {
+    struct sc_ball ball = to_old_ball(balls.data[i]);
+    sc_record(&card, &ball);
+  }
+
+  FiguresList players = {0};
+  for (int64_t i = 0; i < player_count; i++) {
+    stet_push(&players, from_old_figures(card.players[i].figures));
+  }
+
+  return (Card){
+    .total = card.total,
+    .extras = card.extras,
+    .overs = card.overs,
+    .players = players,
+    .best_player = unless_equal(sc_best_player(&card), SC_NOBODY),
+  };
+}
+
+static Season old_scorecard_season(FiguresList innings) {
+  struct sc_figures season = {0};
+  for (size_t i = 0; i < innings.size; i++) {
+    struct sc_figures figures = to_old_figures(innings.data[i]);
+    sc_add_to_season(&season, &figures);
+  }
+
+  return (Season){
+    .figures = from_old_figures(season),
+    .batting_average = unless_equal(sc_batting_average(&season), SC_NO_AVERAGE),
+    .strike_rate = unless_equal(sc_strike_rate(&season), SC_NO_AVERAGE),
+    .bowling_average = unless_equal(sc_bowling_average(&season), SC_NO_AVERAGE),
+    .economy = unless_equal(sc_economy(&season), SC_NO_AVERAGE),
+  };
+}
