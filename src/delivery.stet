@@ -19,9 +19,12 @@ pub table Dismissal | can_be_non_striker: Bool {
 pub data Wicket { how: Dismissal, player: Text }
 
 pub data Delivery {
+  line: Int,  // where it is in the file of deliveries
   bowler: Text,
   batter: Text,
   kind: Kind,
   runs: Runs = 0,  // not counting any penalty, as for a wide
   wicket: Wicket? = none,
 }
+
+pub data Innings { name: Text, deliveries: List<Delivery> }

@@ -1,0 +1,105 @@
+// The file of deliveries, which has a row for each ball in the order that they were bowled.
+import csv
+import ./counting { Table }
+import ./delivery { Delivery, Dismissal, Innings, Kind, Runs, Wicket }
+import ./input { bad_line, each_row }
+
+data Row {
+  innings: Text,
+  bowler: Text,
+  batter: Text,
+  delivery: Kind,
+  runs: Runs,
+  dismissal: Dismissal?,
+  out: Text?,  // the batter, if it's left empty
+}
+
+Row is csv.Csv
+
+pub fn parse(text: Str, counts: Table) -> List<Innings> {
+  var season = List<Innings>(), names = Set<Text>(), roles = Roles {}
+  each_row<Row>(text, (line, row) => {
+    if season.is_empty() or season[season.size - 1].name != row.innings {
+      check_name(line, "innings", row.innings)
+      if names.has(row.innings) {
+        fail bad_line(line, "innings {row.innings} has already ended")
+      }
+
+      names.add(row.innings)
+      season.push(Innings { name: row.innings, deliveries: [] })
+      roles = Roles {}
+    }
+
+    delivery = parse_delivery(line, row, counts)
+    roles.admit(delivery)
+    season[season.size - 1].deliveries.push(delivery)
+  })
+
+  season
+}
+
+fn parse_delivery(line: Int, row: Row, counts: Table) -> Delivery {
+  check_name(line, "bowler", row.bowler)
+  check_name(line, "batter", row.batter)
+  wicket = parse_wicket(line, row, counts)
+  Delivery {
+    line,
+    bowler: row.bowler,
+    batter: row.batter,
+    kind: row.delivery,
+    runs: row.runs,
+    wicket,
+  }
+}
+
+fn parse_wicket(line: Int, row: Row, counts: Table) -> Wicket? {
+  how = row.dismissal else {
+    if row.out is not none {
+      fail bad_line(line, "a player is out, but there's no dismissal")
+    }
+
+    return none
+  }
+
+  if not counts.rule(row.delivery).allows(how) {
+    fail bad_line(line, "the table doesn't allow {how.name} for {row.delivery.name}")
+  }
+
+  player = row.out else row.batter
+  check_name(line, "out", player)
+  if player != row.batter and not how.can_be_non_striker {
+    fail bad_line(line, "only the batter on strike can be out {how.name}")
+  }
+
+  Wicket { how, player }
+}
+
+// Names are printed in reports, so they mustn't be able to break a line or control a terminal.
+fn check_name(line: Int, column: Str, name: Str) {
+  if name.is_empty() or name.chars.any(char => char.is_unsafe_to_print()) {
+    fail bad_line(line, "{column}: must be a name, with no control characters")
+  }
+}
+
+// What each player has done so far in one innings.
+type Roles { by_player: Map<Text, Role> = Map() }
+
+table Role | description: Str {
+  bowling  | "is on the bowling side"
+  batting  | "is on the batting side"
+  out      | "is already out"
+}
+
+fn Roles.admit(edit self, delivery: Delivery) {
+  @assign(delivery.line, delivery.bowler, :bowling)
+  @assign(delivery.line, delivery.batter, :batting)
+  if delivery.wicket is some(wicket) {
+    @assign(delivery.line, wicket.player, :batting)
+    @by_player[wicket.player] = :out
+  }
+}
+
+fn Roles.assign(edit self, line: Int, player: Str, role: Role) {
+  known = @by_player.get_or_insert(player, role)
+  if known != role { fail bad_line(line, "{player} {known.description}") }
+}

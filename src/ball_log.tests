@@ -1,0 +1,47 @@
+import ./samples { log_header, standard_table }
+
+fn refusal(rows: Str) -> Text {
+  _ = parse(log_header + rows, standard_table()) catch e { return e.message }
+  "accepted"
+}
+
+test "rows are grouped into innings, and keep their line numbers" {
+  rows = "1,Zed,Ann,wide,4,,\n\n1,Zed,Ann,fair,1,run_out,Bob\nfinal,Ann,Zed,fair,0,lbw,\n"
+  [first, second] = parse(log_header + rows, standard_table()) else panic("expected two innings")
+  expect first.name == "1" and second.name == "final"
+  expect first.deliveries.map(delivery => delivery.line) == [2, 4]
+  expect first.deliveries[0]
+    == Delivery { line: 2, bowler: "Zed", batter: "Ann", kind: :wide, runs: 4 }
+  expect first.deliveries[1].wicket == Wicket { how: :run_out, player: "Bob" }
+  expect second.deliveries[0].wicket == Wicket { how: :lbw, player: "Zed" }
+}
+
+test "a file may have no deliveries" { expect parse(log_header, standard_table()).is_empty() }
+
+test "a delivery that couldn't have happened is refused" {
+  expect refusal("1,Zed,Ann,no_ball,0,bowled,")
+    == "the table doesn't allow bowled for no_ball, on line 2"
+
+  expect refusal("1,Zed,Ann,fair,0,lbw,Bob")
+    == "only the batter on strike can be out lbw, on line 2"
+  expect refusal("1,Zed,Ann,fair,0,,Ann") == "a player is out, but there's no dismissal, on line 2"
+  expect refusal("1,Zed,Zed,fair,0,,") == "Zed is on the bowling side, on line 2"
+  expect refusal("1,Zed,Ann,fair,0,run_out,Zed") == "Zed is on the bowling side, on line 2"
+  expect refusal("1,Zed,Ann,fair,0,,\n1,Ann,Bob,fair,0,,")
+    == "Ann is on the batting side, on line 3"
+  expect refusal("1,Zed,Ann,fair,0,lbw,\n1,Zed,Ann,fair,0,,") == "Ann is already out, on line 3"
+  expect refusal("1,Zed,Ann,fair,0,lbw,\n1,Zed,Bob,fair,0,run_out,Ann")
+    == "Ann is already out, on line 3"
+}
+
+test "an innings can't be resumed" {
+  expect refusal("1,Zed,Ann,fair,0,,\n2,Ann,Zed,fair,0,,\n1,Zed,Ann,fair,0,,")
+    == "innings 1 has already ended, on line 4"
+}
+
+test "runs and names are checked" {
+  expect refusal("1,Zed,Ann,fair,255,,") == "accepted"
+  expect refusal("1,Zed,Ann,fair,{each(-1, 256)},,") == "runs: must be 0 to 255, on line 2"
+  expect refusal("1,Zed,{each(" ", "A\x1bnn")},fair,0,,")
+    == "batter: must be a name, with no control characters, on line 2"
+}
