@@ -1,8 +1,16 @@
 // Inputs that several modules' tests share.
+import ./ball_log
 import ./counting { Table }
+import ./delivery { Delivery }
 
 pub const standard_csv: Str = embed "../tables/standard.csv"
 
 pub fn standard_table() -> Table { Table.parse(standard_csv) }
 
 pub const log_header = "innings,bowler,batter,delivery,runs,dismissal,out\n"
+
+// Reads one innings from rows such as "Zed,Ann,wide,1,,", which leave out the innings column.
+pub fn deliveries(rows: [Str]) -> List<Delivery> {
+  text = log_header + rows.map(row => "1,{row}\n").join("")
+  ball_log.parse(text, standard_table())[0].deliveries
+}

@@ -1,0 +1,46 @@
+import ./samples { deliveries, standard_csv, standard_table }
+
+fn card_of(rows: [Str]) -> Card { score(deliveries(rows), standard_table()) }
+
+test "a wide is an extra that the bowler pays for, and is neither bowled nor faced" {
+  card = card_of(["Zed,Ann,wide,4,,"])
+  expect (card.total, card.extras, card.balls) == (5, 5, 0)
+  expect card.batting("Ann") == Batting {}
+  expect card.bowling("Zed") == Bowling { conceded: 5 }
+}
+
+test "runs off the bat from a no-ball are the batter's, and byes from one are nobody's" {
+  card = card_of(["Zed,Ann,no_ball,6,,", "Zed,Ann,no_ball_bye,2,,"])
+  expect (card.total, card.extras, card.balls) == (10, 4, 0)
+  expect card.batting("Ann") == Batting { runs: 6, balls: 2 }
+  expect card.bowling("Zed") == Bowling { conceded: 8 }
+}
+
+test "byes and leg byes don't count against the bowler" {
+  card = card_of(["Zed,Ann,bye,4,,", "Zed,Ann,leg_bye,1,,"])
+  expect (card.total, card.extras, card.balls) == (5, 5, 2)
+  expect card.batting("Ann") == Batting { balls: 2 }
+  expect card.bowling("Zed") == Bowling { balls: 2 }
+}
+
+test "a stumping off a wide is the bowler's wicket, and a run-out isn't" {
+  card = card_of(["Zed,Ann,fair,1,run_out,Bob", "Zed,Ann,wide,0,stumped,"])
+  expect card.wickets() == 2
+  expect card.batting("Ann") == Batting { runs: 1, balls: 1, outs: 1 }
+  expect card.batting("Bob") == Batting { outs: 1 }
+  expect card.bowling("Zed") == Bowling { balls: 1, conceded: 2, wickets: 1 }
+}
+
+test "another table gives other figures" {
+  // In many junior leagues, a wide is worth two runs and isn't bowled again.
+  junior = Table.parse(
+    standard_csv.replace(
+      "wide,yes,no,1,extras,all,stumped hit_wicket,",
+      "wide,no,yes,2,batter,penalty,,stumped ",
+    )
+  )
+  card = score(deliveries(["Zed,Ann,wide,1,stumped,"]), junior)
+  expect (card.total, card.extras, card.balls) == (3, 2, 1)
+  expect card.batting("Ann") == Batting { runs: 1, balls: 1, outs: 1 }
+  expect card.bowling("Zed") == Bowling { balls: 1, conceded: 2 }
+}
