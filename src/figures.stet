@@ -3,7 +3,7 @@
 pub const balls_per_over = 6
 
 pub data Batting { runs: Int = 0, balls: Int = 0, outs: Int = 0 }
-pub data Bowling { balls: Int = 0, conceded: Int = 0, wickets: Int = 0 }
+pub data Bowling { balls: Int = 0, conceded: Int = 0, wickets: Int = 0, maidens: Int = 0 }
 
 // Writes 27 balls as "4.3".
 pub fn overs_text(balls: Int) -> Text { "{balls / balls_per_over}.{balls % balls_per_over}" }

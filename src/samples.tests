@@ -2,6 +2,7 @@
 import ./ball_log
 import ./counting { Table }
 import ./delivery { Delivery }
+import ./scoring { Card, score }
 
 pub const standard_csv: Str = embed "../tables/standard.csv"
 
@@ -10,7 +11,14 @@ pub fn standard_table() -> Table { Table.parse(standard_csv) }
 pub const log_header = "innings,bowler,batter,delivery,runs,dismissal,out\n"
 
 // Reads one innings from rows such as "Zed,Ann,wide,1,,", which leave out the innings column.
-pub fn deliveries(rows: [Str]) -> List<Delivery> {
+pub fn deliveries(rows: [Text]) -> List<Delivery> {
   text = log_header + rows.map(row => "1,{row}\n").join("")
   ball_log.parse(text, standard_table())[0].deliveries
+}
+
+pub fn card_of(rows: [Text]) -> Card { score(deliveries(rows), standard_table()) }
+
+// Rows for balls to Ann from which nothing happens.
+pub fn dots(count: Size, bowler: Str = "Zed") -> List<Text> {
+  List.filled(count, "{bowler},Ann,fair,0,,")
 }

@@ -1,7 +1,7 @@
 // Scores an innings from its deliveries, as the table says.
 import ./counting { Rule, Table }
 import ./delivery { Delivery }
-import ./figures { Batting, Bowling }
+import ./figures { Batting, Bowling, balls_per_over }
 
 // The players are in the order that they first appeared.
 pub type Card {
@@ -10,12 +10,26 @@ pub type Card {
   pub readonly balls: Int = 0,
   pub readonly batters: Map<Text, Batting> = Map(),
   pub readonly bowlers: Map<Text, Bowling> = Map(),
+  over: Over = :not_started,
 }
   // **Batters' runs plus extras always equal the team's total.**
   claim @batters.values().sum(batting => batting.runs) + @extras == @total
 
   // Every ball of the innings is in some bowler's figures.
   claim @bowlers.values().sum(bowling => bowling.balls) == @balls
+
+// A maiden is a whole over by one bowler that costs them no runs.
+type Over = not_started | maiden_so_far(bowler: Text) | not_a_maiden
+
+fn Over.after(self, bowler: Str, conceded: Int) -> Over {
+  can_be_maiden = match self {
+    :not_started => true
+    :maiden_so_far(starter) => starter == bowler
+    :not_a_maiden => false
+  }
+
+  if can_be_maiden and conceded == 0 { :maiden_so_far(bowler) } else { :not_a_maiden }
+}
 
 pub fn Card.batting(self, player: Str) -> Batting { @batters.get(player) else Batting {} }
 pub fn Card.bowling(self, player: Str) -> Bowling { @bowlers.get(player) else Bowling {} }
@@ -68,6 +82,19 @@ spec fn charge_due(player: Str, ball: Delivery, rule: Rule) -> Int {
   rule.penalty + if rule.bowler_concedes == :all { ball.runs } else { 0 }
 }
 
+spec fn is_charged(
+  player: Str,
+  before: Bowling,
+  after: Bowling,
+  ball: Delivery,
+  rule: Rule,
+) -> Bool {
+  if player != ball.bowler { return after == before }
+  after.balls == before.balls + (if rule.is_bowled_again { 0 } else { 1 })
+    and after.wickets == before.wickets + (if is_bowlers_wicket(ball, rule) { 1 } else { 0 })
+    and after.conceded == before.conceded + charge_due(player, ball, rule)
+}
+
 // What one delivery adds to the team's, the batter's and the bowler's figures.
 pub data Effect {
   runs: Int,
@@ -76,9 +103,11 @@ pub data Effect {
   advances_over: Bool,
   conceded: Int,
   is_credited: Bool,
+  ends_over: Bool,
+  ends_maiden: Bool,
 }
 
-fn effect_of(ball: Delivery, rule: Rule) -> Effect {
+fn Card.effect_of(self, ball: Delivery, rule: Rule) -> Effect {
   (runs, extras) = match rule.runs_to {
     :batter => (ball.runs, rule.penalty)
     :extras => (0, ball.runs + rule.penalty)
@@ -90,17 +119,31 @@ fn effect_of(ball: Delivery, rule: Rule) -> Effect {
     :nothing => 0
   }
 
+  advances_over = not rule.is_bowled_again
+  ends_over = advances_over and @balls % balls_per_over == balls_per_over - 1
   Effect {
     runs,
     extras,
     is_faced: rule.is_faced,
-    advances_over: not rule.is_bowled_again,
+    advances_over,
     conceded,
     is_credited: ball.wicket is some(wicket) and rule.bowler_wickets.has(wicket.how),
+    ends_over,
+    ends_maiden: ends_over and @over.after(ball.bowler, conceded) is :maiden_so_far(_),
   }
 }
 
 fn Card.record(edit self, ball: Delivery, rule: Rule) {
+  claim @total == old @total + ball.runs + rule.penalty
+  claim @balls == old @balls + if rule.is_bowled_again { 0 } else { 1 }
+  claim every player: Text {
+    @batting(player).runs == (old self).batting(player).runs + runs_due(player, ball, rule)
+  }
+
+  claim every player: Text {
+    is_charged(player, (old self).bowling(player), @bowling(player), ball, rule)
+  }
+
   // Nobody loses runs, and no bowler pays for more than the team gained.
   claim every player: Text {
     @batting(player).runs >= (old self).batting(player).runs
@@ -109,10 +152,11 @@ fn Card.record(edit self, ball: Delivery, rule: Rule) {
         <= @total - old @total
   }
 
-  effect = effect_of(ball, rule)
+  effect = @effect_of(ball, rule)
   @total += ball.runs + rule.penalty
   @extras += effect.extras
   if effect.advances_over { @balls += 1 }
+  @over = if effect.ends_over { :not_started } else { @over.after(ball.bowler, effect.conceded) }
 
   edit batting = @batters.get_or_insert(ball.batter, Batting {})
   batting.runs += effect.runs
@@ -122,6 +166,7 @@ fn Card.record(edit self, ball: Delivery, rule: Rule) {
   bowling.conceded += effect.conceded
   if effect.advances_over { bowling.balls += 1 }
   if effect.is_credited { bowling.wickets += 1 }
+  if effect.ends_maiden { bowling.maidens += 1 }
 
   if ball.wicket is some(wicket) { @batters.get_or_insert(wicket.player, Batting {}).outs += 1 }
 }

@@ -1,6 +1,4 @@
-import ./samples { deliveries, standard_csv, standard_table }
-
-fn card_of(rows: [Str]) -> Card { score(deliveries(rows), standard_table()) }
+import ./samples { card_of, deliveries, dots, standard_csv }
 
 test "a wide is an extra that the bowler pays for, and is neither bowled nor faced" {
   card = card_of(["Zed,Ann,wide,4,,"])
@@ -43,4 +41,20 @@ test "another table gives other figures" {
   expect (card.total, card.extras, card.balls) == (3, 2, 1)
   expect card.batting("Ann") == Batting { runs: 1, balls: 1, outs: 1 }
   expect card.bowling("Zed") == Bowling { balls: 1, conceded: 2 }
+}
+
+fn maidens(rows: [Text]) -> List<Int> { card_of(rows).bowlers.map((_, bowling) => bowling.maidens) }
+
+test "a maiden is a whole over that costs its bowler nothing" {
+  expect maidens(dots(5)) == [0]
+  expect maidens(dots(6)) == [1]
+  expect maidens(dots(5) + ["Zed,Ann,leg_bye,4,,"]) == [1]
+  expect maidens(dots(5) + ["Zed,Ann,fair,1,,"] + dots(6)) == [1]
+  expect maidens(dots(6) + ["Zed,Ann,wide,0,,"] + dots(6)) == [1]
+}
+
+test "an over that two bowlers share is nobody's maiden" {
+  expect maidens(dots(3) + dots(3, "Yan")) == [0, 0]
+  expect maidens(dots(2) + dots(1, "Yan") + dots(3)) == [0, 0]
+  expect maidens(dots(3) + dots(9, "Yan")) == [0, 1]
 }
