@@ -1,0 +1,22 @@
+// Each player's figures, added up over all the innings in a file.
+import ./figures { Batting, Bowling }
+import ./scoring { Card }
+
+pub type Season {
+  pub readonly batters: Map<Text, Batting> = Map(),
+  pub readonly bowlers: Map<Text, Bowling> = Map(),
+}
+
+pub fn Season.new() -> Season { Season {} }
+pub fn Season.batting(self, player: Str) -> Batting { @batters.get(player) else Batting {} }
+pub fn Season.bowling(self, player: Str) -> Bowling { @bowlers.get(player) else Bowling {} }
+
+pub fn Season.add(edit self, card: Card) {
+  // Overs are added as balls, so 4.3 and 2.4 make 7.1.
+  claim every player: Text {
+    @bowling(player).balls == (old self).bowling(player).balls + card.bowling(player).balls
+  }
+
+  for player, batting in card.batters { @batters[player] = @batting(player).plus(batting) }
+  for player, bowling in card.bowlers { @bowlers[player] = @bowling(player).plus(bowling) }
+}
