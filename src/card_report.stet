@@ -1,0 +1,78 @@
+// The new figures, laid out for people to read.
+import unicode
+import ./award { best_player }
+import ./figures { average_text, overs_text }
+import ./scoring { Card }
+import ./season { Season }
+
+pub fn innings_text(name: Str, card: Card) -> Text {
+  var batting_rows: List<List<Text>> = [["Batter", "Runs", "Balls"]]
+  for player, batting in card.batters {
+    status = if batting.outs > 0 { "out" } else { "not out" }
+    batting_rows.push([player, "{batting.runs}", "{batting.balls}", status])
+  }
+
+  batting_rows.push(["Extras", "{card.extras}"])
+  batting_rows.push(["Total", "{card.total}"])
+
+  var bowling_rows: List<List<Text>> = [["Bowler", "Overs", "Maidens", "Runs", "Wickets"]]
+  for player, bowling in card.bowlers {
+    overs = overs_text(bowling.balls)
+    bowling_rows.push([
+      player,
+      overs,
+      "{bowling.maidens}",
+      "{bowling.conceded}",
+      "{bowling.wickets}",
+    ])
+  }
+
+  var text =
+    "Innings {name}: {card.total} for {card.wickets()} in {overs_text(card.balls)} overs\n\n"
+  text.add("{layout(batting_rows)}\n{layout(bowling_rows)}\n")
+  if best_player(card) is some(best) {
+    text.add("Best player: {best.player}, with {best.points.with_noun("point", "points")}\n\n")
+  }
+
+  text
+}
+
+pub fn season_text(season: Season) -> Text {
+  var batting_rows: List<List<Text>> = [
+    ["Batter", "Runs", "Balls", "Outs", "Average", "Strike rate"],
+  ]
+  for player, batting in season.batters {
+    batting_rows.push([
+      player,
+      "{batting.runs}",
+      "{batting.balls}",
+      "{batting.outs}",
+      average_text(batting.average()),
+      average_text(batting.strike_rate()),
+    ])
+  }
+
+  var bowling_rows: List<List<Text>> = [
+    ["Bowler", "Overs", "Maidens", "Runs", "Wickets", "Average", "Economy"],
+  ]
+  for player, bowling in season.bowlers {
+    bowling_rows.push([
+      player,
+      overs_text(bowling.balls),
+      "{bowling.maidens}",
+      "{bowling.conceded}",
+      "{bowling.wickets}",
+      average_text(bowling.average()),
+      average_text(bowling.economy()),
+    ])
+  }
+
+  "All innings\n\n{layout(batting_rows)}\n{layout(bowling_rows)}"
+}
+
+// The first row is the heading. Names go on the left, and the numbers under it on the right.
+fn layout(rows: [List<Text>]) -> Text {
+  var alignments = List.filled(rows[0].size, unicode.Align.right)
+  alignments[0] = :left
+  unicode.format_table(rows, alignments)
+}
