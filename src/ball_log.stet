@@ -16,6 +16,28 @@ data Row {
 
 Row is csv.Csv
 
+pub fn to_csv(season: [Innings]) -> Text {
+  var writer = csv.Writer.for_programs(',', line_ending: :lf)
+  writer.write_header<Row>()
+  for innings in season {
+    for ball in innings.deliveries {
+      dismissal = ball.wicket?.how.name else ""
+      out = ball.wicket?.player else ""
+      writer.write_row([
+        innings.name,
+        ball.bowler,
+        ball.batter,
+        ball.kind.name,
+        "{ball.runs}",
+        dismissal,
+        out,
+      ])
+    }
+  }
+
+  writer.take_text()
+}
+
 pub fn parse(text: Str, counts: Table) -> List<Innings> {
   var season = List<Innings>(), names = Set<Text>(), roles = Roles {}
   each_row<Row>(text, (line, row) => {

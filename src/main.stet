@@ -6,18 +6,28 @@ import ./ball_log
 import ./card_report
 import ./counting { Table }
 import ./delivery { Innings }
+import ./generator { Count }
 import ./scoring
 import ./season { Season }
 
 // Rewrites a cricket game's batting and bowling figures from its deliveries.
 type Command =
   | figures(deliveries: cli.File, FiguresOptions)  // print the new figures
+  | generate(GenerateOptions)                      // print the deliveries of some made-up innings
 
 data FiguresOptions {
   counts: cli.File,  // the table of how each delivery counts
 }
 
+data GenerateOptions {
+  counts: cli.File,    // the table of how each delivery counts
+  seed: Int = 1,       // the same seed gives the same innings
+  innings: Count = 2,  // how many innings to make up
+  overs: Count = 20,   // the most overs in an innings
+}
+
 Command is cli.Cli
+GenerateOptions is cli.Cli { counts as "--table FILE" }
 FiguresOptions is cli.Cli { counts as "--table FILE" }
 
 // An input file that can't be read or doesn't make sense.
@@ -52,9 +62,16 @@ fn print_figures(file: cli.File, options: FiguresOptions) {
   })
 }
 
+fn print_generated(options: GenerateOptions) {
+  counts = read_table(options.counts)
+  all_innings = generator.generate(counts, options.seed, options.innings, options.overs)
+  io.with_stdout(print => print(ball_log.to_csv(all_innings)))
+}
+
 fn run(command: Command) {
   match command {
     :figures(file, options) => print_figures(file, options)
+    :generate(options) => print_generated(options)
   }
 }
 

@@ -36,3 +36,14 @@ test "bad input is named, and no figures are printed" with scenarios {
     expect run_command("figures short").exit_code == 2
   })
 }
+
+test "figures reads what generate prints" with scenarios {
+  with_tool(() => {
+    write_file("made", run_command("generate --table table --seed 7 --innings 3 --overs 1").stdout)
+    headings = run_command("figures made --table table").stdout
+      .lines()
+      .filter(line => line.starts_with("Innings"))
+    expect headings.size == 3 and headings[0].ends_with("in 1.0 overs")
+    expect run_command("generate --table table --overs 0").exit_code == 2
+  })
+}
