@@ -5,6 +5,18 @@ pub const balls_per_over = 6
 pub data Batting { runs: Int = 0, balls: Int = 0, outs: Int = 0 }
 pub data Bowling { balls: Int = 0, conceded: Int = 0, wickets: Int = 0, maidens: Int = 0 }
 
+// What one delivery adds to the team's, the batter's and the bowler's figures.
+pub data Effect {
+  runs: Int,
+  extras: Int,
+  is_faced: Bool,
+  advances_over: Bool,
+  conceded: Int,
+  is_credited: Bool,
+  ends_over: Bool,
+  ends_maiden: Bool,
+}
+
 pub fn Batting.plus(self, other: Batting) -> Batting {
   Batting { runs: @runs + other.runs, balls: @balls + other.balls, outs: @outs + other.outs }
 }

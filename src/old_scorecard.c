@@ -1,4 +1,4 @@
-// The C side of old_scorecard.stet. It only converts values: all the scoring is in legacy/.
+// The C side of old_scorecard.stet. All the scoring is in legacy/.
 // files: legacy
 // cc: -Ilegacy legacy/scorecard.c
 #include <stdlib.h>
@@ -52,14 +52,36 @@ static Figures from_old_figures(struct sc_figures figures) {
   };
 }
 
+// The effect is read off the card, so that a trace shows what the old code really did.
+static Effect record_and_watch(struct sc_card *card, struct sc_ball ball) {
+  const struct sc_figures *batter = &card->players[ball.batter].figures;
+  const struct sc_figures *bowler = &card->players[ball.bowler].figures;
+  struct sc_figures batter_before = *batter, bowler_before = *bowler;
+  long long extras_before = card->extras;
+
+  sc_record(card, &ball);
+
+  return (Effect){
+    .runs = batter->runs - batter_before.runs,
+    .extras = card->extras - extras_before,
+    .is_faced = batter->balls_faced != batter_before.balls_faced,
+    .advances_over = bowler->overs != bowler_before.overs,
+    .conceded = bowler->conceded - bowler_before.conceded,
+    .is_credited = bowler->wickets != bowler_before.wickets,
+    .ends_over = bowler->overs / 10 != bowler_before.overs / 10,
+    .ends_maiden = bowler->maidens != bowler_before.maidens,
+  };
+}
+
 static Card old_scorecard_score(int64_t player_count, BallList balls) {
   struct sc_card card = {
     .players = stet_allocate(player_count * sizeof(struct sc_player)),
     .player_count = player_count,
   };
+
+  EffectList effects = {0};
   for (size_t i = 0; i < balls.size; i++) {
-    struct sc_ball ball = to_old_ball(balls.data[i]);
-    sc_record(&card, &ball);
+    stet_push(&effects, record_and_watch(&card, to_old_ball(balls.data[i])));
   }
 
   FiguresList players = {0};
@@ -73,6 +95,7 @@ static Card old_scorecard_score(int64_t player_count, BallList balls) {
     .overs = card.overs,
     .players = players,
     .best_player = unless_equal(sc_best_player(&card), SC_NOBODY),
+    .effects = effects,
   };
 }
 

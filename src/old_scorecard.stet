@@ -1,5 +1,6 @@
 // Calls the game's original C scorecard, in legacy/. old_scorecard.c answers the port.
 import ./delivery { Kind, Runs }
+import ./figures { Effect }
 
 // The C code knows players by their positions on the card.
 pub data Ball { bowler: Size, batter: Size, out: Size?, kind: Kind, runs: Runs }
@@ -14,7 +15,14 @@ pub data Figures {
   maidens: Size = 0,
 }
 
-pub data Card { total: Size, extras: Size, overs: Size, players: List<Figures>, best_player: Size? }
+pub data Card {
+  total: Size,
+  extras: Size,
+  overs: Size,
+  players: List<Figures>,
+  best_player: Size?,
+  effects: List<Effect>,  // what each ball did to the card
+}
 
 // The averages are in hundredths.
 pub data Season {

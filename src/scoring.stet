@@ -1,7 +1,7 @@
 // Scores an innings from its deliveries, as the table says.
 import ./counting { Rule, Table }
 import ./delivery { Delivery }
-import ./figures { Batting, Bowling, balls_per_over }
+import ./figures { Batting, Bowling, Effect, balls_per_over }
 
 // The players are in the order that they first appeared.
 pub type Card {
@@ -10,6 +10,7 @@ pub type Card {
   pub readonly balls: Int = 0,
   pub readonly batters: Map<Text, Batting> = Map(),
   pub readonly bowlers: Map<Text, Bowling> = Map(),
+  pub readonly effects: List<Effect> = [],  // one for each delivery
   over: Over = :not_started,
 }
   // **Batters' runs plus extras always equal the team's total.**
@@ -95,18 +96,6 @@ spec fn is_charged(
     and after.conceded == before.conceded + charge_due(player, ball, rule)
 }
 
-// What one delivery adds to the team's, the batter's and the bowler's figures.
-pub data Effect {
-  runs: Int,
-  extras: Int,
-  is_faced: Bool,
-  advances_over: Bool,
-  conceded: Int,
-  is_credited: Bool,
-  ends_over: Bool,
-  ends_maiden: Bool,
-}
-
 fn Card.effect_of(self, ball: Delivery, rule: Rule) -> Effect {
   (runs, extras) = match rule.runs_to {
     :batter => (ball.runs, rule.penalty)
@@ -169,4 +158,5 @@ fn Card.record(edit self, ball: Delivery, rule: Rule) {
   if effect.ends_maiden { bowling.maidens += 1 }
 
   if ball.wicket is some(wicket) { @batters.get_or_insert(wicket.player, Batting {}).outs += 1 }
+  @effects.push(effect)
 }

@@ -1,0 +1,115 @@
+// Scores an innings with both the old code and the new, and lines the two up ball by ball.
+import ./counting { Table }
+import ./delivery { Delivery, Innings }
+import ./figures { Effect, balls_per_over }
+import ./old_scorecard { Figures, OldScorecard }
+import ./scoring { Card }
+
+pub data Ball {
+  innings: Text,
+  delivery: Delivery,
+  balls_before: Int,  // in the innings, by the new count
+  before: Effect,
+  after: Effect,
+  is_in_shared_over: Bool = false,
+
+  // It's one of the .3 in a bowler's old 4.3 overs, which the old averages take for three tenths.
+  was_a_tenth: Bool = false,
+}
+
+pub fn Ball.over(self) -> Int { @balls_before / balls_per_over }
+
+// As in a commentary, the first over runs from 0.1 to 0.6.
+pub fn Ball.number(self) -> Text { "{@over()}.{@balls_before % balls_per_over + 1}" }
+
+pub data OldCard {
+  total: Int,
+  extras: Int,
+  overs: Int,  // without its point
+  batters: Map<Text, Figures>,
+  bowlers: Map<Text, Figures>,
+  best_player: Text?,
+}
+
+pub data Replay { name: Text, before: OldCard, after: Card, balls: List<Ball> }
+
+pub fn Replay.of(innings: Innings, counts: Table) -> Replay {
+  after = scoring.score(innings.deliveries, counts)
+  (before, old_effects) =
+    score_with_old_code(innings.deliveries, after.batters.keys(), after.bowlers.keys())
+
+  var balls = List<Ball>(), balls_before = 0
+  for at, delivery in innings.deliveries {
+    balls.push(Ball {
+      innings: innings.name,
+      delivery,
+      balls_before,
+      before: old_effects[at],
+      after: after.effects[at],
+    })
+
+    if after.effects[at].advances_over { balls_before += 1 }
+  }
+
+  mark_shared_overs(edit balls)
+  mark_tenths(edit balls)
+  Replay { name: innings.name, before, after, balls }
+}
+
+// The batters go first on the old card, so that it breaks a tie for the award as the new code does.
+fn score_with_old_code(
+  deliveries: [Delivery],
+  batters: [Text],
+  bowlers: [Text],
+) -> (OldCard, List<Effect>) {
+  batter_ids = positions(batters, 0)
+  bowler_ids = positions(bowlers, batters.size)
+  names = batters + bowlers
+  balls = deliveries.map(delivery => old_scorecard.Ball {
+    bowler: bowler_ids[delivery.bowler],
+    batter: batter_ids[delivery.batter],
+    out: delivery.wicket.map(wicket => batter_ids[wicket.player]),
+    kind: delivery.kind,
+    runs: delivery.runs,
+  })
+
+  card = OldScorecard.score(names.size, balls)
+  old_card = OldCard {
+    total: card.total,
+    extras: card.extras,
+    overs: card.overs,
+    batters: Map.of(batters, name => (name, card.players[batter_ids[name]])),
+    bowlers: Map.of(bowlers, name => (name, card.players[bowler_ids[name]])),
+    best_player: card.best_player.map(id => names[id]),
+  }
+
+  (old_card, card.effects)
+}
+
+fn positions(names: [Text], first: Size) -> Map<Text, Size> {
+  var by_name = Map<Text, Size>()
+  for at, name in names { by_name[name] = first + at }
+  by_name
+}
+
+fn mark_shared_overs(edit balls: [Ball]) {
+  var shared = Set<Int>()
+  for at in 1..balls.size {
+    if balls[at].over() == balls[at - 1].over()
+        and balls[at].delivery.bowler != balls[at - 1].delivery.bowler {
+      shared.add(balls[at].over())
+    }
+  }
+
+  for edit ball in balls { ball.is_in_shared_over = shared.has(ball.over()) }
+}
+
+// Marks the balls that the old code counted after each bowler's last whole over.
+fn mark_tenths(edit balls: [Ball]) {
+  var finished = Set<Text>()
+  for at in reverse 0..balls.size {
+    edit ball = balls[at]
+    if ball.before.ends_over { finished.add(ball.delivery.bowler) }
+    ball.was_a_tenth = ball.before.advances_over and not finished.has(ball.delivery.bowler)
+  }
+}
