@@ -1,11 +1,7 @@
-import ./samples { deliveries, dots, standard_table }
-
-fn replay(rows: [Text]) -> Replay {
-  Replay.of(Innings { name: "1", deliveries: deliveries(rows) }, standard_table())
-}
+import ./samples { dots, replay_of }
 
 test "a wide's old and new effects are side by side" {
-  ball = replay(dots(5) + ["Zed,Ann,wide,1,run_out,Bob"]).balls[5]
+  ball = replay_of(dots(5) + ["Zed,Ann,wide,1,run_out,Bob"]).balls[5]
   expect ball.before == Effect {
     runs: 2,
     extras: 2,
@@ -28,19 +24,19 @@ test "a wide's old and new effects are side by side" {
 }
 
 test "the old card has the players' names" {
-  card = replay(["Zed,Ann,fair,3,,", "Yan,Bob,fair,0,run_out,Ann"]).before
+  card = replay_of(["Zed,Ann,fair,3,,", "Yan,Bob,fair,0,run_out,Ann"]).before
   expect card.batters["Ann"] == Figures { runs: 3, balls_faced: 1, outs: 1 }
   expect card.bowlers["Yan"] == Figures { overs: 1, wickets: 1 }
   expect card.best_player == "Yan"
 }
 
 test "a ball that's bowled again keeps its number" {
-  balls = replay(dots(5) + ["Zed,Ann,wide,0,,"] + dots(2)).balls
+  balls = replay_of(dots(5) + ["Zed,Ann,wide,0,,"] + dots(2)).balls
   expect balls[4..].map(ball => ball.number()) == ["0.5", "0.6", "0.6", "1.1"]
 }
 
 test "shared overs, and the balls left over from each bowler's old overs, are marked" {
-  balls = replay(dots(8) + ["Yan,Ann,no_ball,0,,", "Yan,Ann,fair,0,,"]).balls
+  balls = replay_of(dots(8) + ["Yan,Ann,no_ball,0,,", "Yan,Ann,fair,0,,"]).balls
   expect balls.filter(ball => ball.is_in_shared_over).map(ball => ball.delivery.line)
     == [8, 9, 10, 11]
   expect balls.filter(ball => ball.was_a_tenth).map(ball => ball.delivery.line) == [8, 9, 11]

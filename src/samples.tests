@@ -1,7 +1,9 @@
 // Inputs that several modules' tests share.
 import ./ball_log
+import ./cause { Cause }
 import ./counting { Table }
-import ./delivery { Delivery }
+import ./delivery { Delivery, Innings }
+import ./replay { Replay }
 import ./scoring { Card, score }
 
 pub const standard_csv: Str = embed "../tables/standard.csv"
@@ -21,4 +23,15 @@ pub fn card_of(rows: [Text]) -> Card { score(deliveries(rows), standard_table())
 // Rows for balls to Ann from which nothing happens.
 pub fn dots(count: Size, bowler: Str = "Zed") -> List<Text> {
   List.filled(count, "{bowler},Ann,fair,0,,")
+}
+
+pub fn replay_of(rows: [Text]) -> Replay {
+  Replay.of(Innings { name: "1", deliveries: deliveries(rows) }, standard_table())
+}
+
+// Writes each cause as its line and its reasons, as in "3 conceded counted".
+pub fn outline(causes: [Cause]) -> List<Text> {
+  causes.map(
+    cause => "{cause.ball.delivery.line} {cause.reasons.map(reason => reason.name).join(" ")}"
+  )
 }

@@ -1,0 +1,90 @@
+// Finds the season's averages that changed, and the balls that changed them.
+import ./cause { Cause, Reason, any_applies }
+import ./figures { Average }
+import ./old_scorecard { Figures, OldScorecard }
+import ./replay { Ball, Replay }
+import ./season { Season }
+
+// Both scorers count the same outs, so those are never a reason.
+pub table Measure | title: Str        | reasons: [Reason] {
+  batting_average | "Batting average" | [:runs]
+  strike_rate     | "Strike rate"     | [:runs, :faced]
+  bowling_average | "Bowling average" | [:conceded, :credited]
+  economy         | "Economy"         | [:conceded, :counted, :tenth]
+}
+
+pub data AverageChange {
+  player: Text,
+  measure: Measure,
+  before: Average?,
+  after: Average?,
+  causes: List<Cause>,
+}
+
+// One player's batting or bowling. Only the balls that might have to be listed are kept.
+data History { old_figures: List<Figures> = [], balls: List<Ball> = [] }
+
+pub type AverageTracer {
+  season: Season,
+  batters: Map<Text, History> = Map(),
+  bowlers: Map<Text, History> = Map(),
+}
+
+pub fn AverageTracer.new() -> AverageTracer { AverageTracer { season: Season.new() } }
+
+pub fn AverageTracer.add(edit self, innings: Replay) {
+  @season.add(innings.after)
+  for player, figures in innings.before.batters {
+    @batters.get_or_insert(player, History {}).old_figures.push(figures)
+  }
+
+  for player, figures in innings.before.bowlers {
+    @bowlers.get_or_insert(player, History {}).old_figures.push(figures)
+  }
+
+  for ball in innings.balls {
+    if affects([:batting_average, :strike_rate], ball) {
+      @batters[ball.delivery.batter].balls.push(ball)
+    }
+
+    if affects([:bowling_average, :economy], ball) {
+      @bowlers[ball.delivery.bowler].balls.push(ball)
+    }
+  }
+}
+
+fn affects(measures: [Measure], ball: Ball) -> Bool {
+  measures.any(measure => any_applies(measure.reasons, ball))
+}
+
+pub fn AverageTracer.changes(self) -> List<AverageChange> {
+  var changes = List<AverageChange?>()
+  for player, history in @batters {
+    before = OldScorecard.season(history.old_figures)
+    after = @season.batting(player)
+    changes.push(history.change(player, :batting_average, before.batting_average, after.average()))
+    changes.push(history.change(player, :strike_rate, before.strike_rate, after.strike_rate()))
+  }
+
+  for player, history in @bowlers {
+    before = OldScorecard.season(history.old_figures)
+    after = @season.bowling(player)
+    changes.push(history.change(player, :bowling_average, before.bowling_average, after.average()))
+    changes.push(history.change(player, :economy, before.economy, after.economy()))
+  }
+
+  changes.filter_map(change => change)
+}
+
+fn History.change(
+  self,
+  player: Str,
+  measure: Measure,
+  old_hundredths: Size?,
+  after: Average?,
+) -> AverageChange? {
+  before = old_hundredths.map(hundredths => Average.units(hundredths))
+  if before == after { return none }
+  causes = @balls.filter_map(ball => Cause.of(ball, measure.reasons))
+  AverageChange { player, measure, before, after, causes }
+}

@@ -1,0 +1,29 @@
+// The ways in which one ball can make an old figure differ from a new one.
+import ./replay { Ball }
+
+pub type Reason = runs | faced | counted | tenth | conceded | credited | shared_over | maiden
+
+pub data Cause { ball: Ball, reasons: List<Reason> }
+
+pub fn applies(reason: Reason, ball: Ball) -> Bool {
+  match reason {
+    :runs => ball.before.runs != ball.after.runs
+    :faced => ball.before.is_faced != ball.after.is_faced
+    :counted => ball.before.advances_over != ball.after.advances_over
+    :tenth => ball.was_a_tenth
+    :conceded => ball.before.conceded != ball.after.conceded
+    :credited => ball.before.is_credited != ball.after.is_credited
+    :shared_over => ball.is_in_shared_over
+    :maiden => ball.before.ends_maiden != ball.after.ends_maiden
+  }
+}
+
+pub fn any_applies(reasons: [Reason], ball: Ball) -> Bool {
+  reasons.any(reason => applies(reason, ball))
+}
+
+// Returns none if none of the candidates applies to the ball.
+pub fn Cause.of(ball: Ball, candidates: [Reason]) -> Cause? {
+  if not any_applies(candidates, ball) { return none }
+  Cause { ball, reasons: candidates.filter(reason => applies(reason, ball)) }
+}
