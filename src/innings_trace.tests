@@ -1,0 +1,64 @@
+import ./samples { dots, outline, replay_of }
+
+fn maidens(rows: [Text]) -> List<Text> {
+  maiden_changes(replay_of(rows)).map(
+    change => "{change.player} {change.before} to {change.after}: {outline(change.causes).join(", ")}"
+  )
+}
+
+fn award(rows: [Text]) -> Text? {
+  award_change(replay_of(rows))
+    .map(change => "{change.before} to {change.after}: {outline(change.causes).join(", ")}")
+}
+
+const wide: List<Text> = ["Zed,Ann,wide,0,,"]
+const bye: List<Text> = ["Zed,Ann,bye,1,,"]
+const single: List<Text> = ["Zed,Ann,fair,1,,"]
+
+test "a maiden that a bye spoiled is traced to that bye, and not to one in another over" {
+  expect maidens(bye + single + dots(4) + bye + dots(5)) == ["Zed 0 to 1: 8 conceded, 13 maiden"]
+}
+
+test "a maiden that the old code missed is traced to a wide in an earlier over" {
+  expect maidens(wide + dots(5) + single + dots(6)) == ["Zed 0 to 1: 2 counted, 14 maiden"]
+}
+
+test "a maiden that never was is traced to the wide that put the overs out of step" {
+  expect maidens(wide + dots(11) + single) == ["Zed 1 to 0: 2 counted, 13 maiden"]
+}
+
+test "wides aren't blamed once the overs are back in step" {
+  six_wides = wide + wide + wide + wide + wide + wide
+  expect maidens(six_wides + single + dots(5) + bye + dots(5))
+    == ["Zed 0 to 1: 14 conceded, 19 maiden"]
+}
+
+test "a maiden made from parts of two overs is traced to those parts" {
+  expect maidens(dots(1) + dots(5, "Yan") + dots(5) + single)
+    == ["Zed 1 to 0: 2 shared_over, 12 maiden"]
+}
+
+test "a maiden that only ends on another ball isn't a change" {
+  expect maidens(wide + dots(12)).is_empty()
+}
+
+test "an award that a run-out won is traced to it" {
+  expect award(["Zed,Ann,fair,6,,", "Zed,Bob,wide,0,,", "Zed,Ann,fair,0,run_out,"])
+    == "Zed to Ann: 4 credited"
+}
+
+test "an award that wides won is traced to them" {
+  expect award(["Zed,Ann,fair,4,,", "Zed,Bob,wide,4,,"]) == "Bob to Ann: 3 runs"
+}
+
+test "an award that a maiden wins is traced to the ball that had spoiled it" {
+  expect award(bye + dots(5) + ["Yan,Ann,fair,4,,"]) == "Ann to Zed: 2 conceded, 7 maiden"
+}
+
+test "a ball that changes both winners' points is listed once" {
+  expect award(["Zed,Ann,fair,6,,", "Zed,Ann,wide,0,run_out,"]) == "Zed to Ann: 3 credited runs"
+}
+
+test "both scorers break a tie alike" {
+  expect award(dots(6) + ["Yan,Bob,fair,10,,", "Yan,Ann,fair,10,,"]) is none
+}
