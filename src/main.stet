@@ -4,29 +4,49 @@ import io
 import system
 import ./ball_log
 import ./card_report
+import ./comparison
 import ./counting { Table }
 import ./delivery { Innings }
 import ./generator { Count }
 import ./scoring
 import ./season { Season }
 
+const default_seed = 1
+const default_innings = 2
+const default_overs = 20
+
 // Rewrites a cricket game's batting and bowling figures from its deliveries.
 type Command =
   | figures(deliveries: cli.File, FiguresOptions)  // print the new figures
   | generate(GenerateOptions)                      // print the deliveries of some made-up innings
+  // trace what changed, in a file or in made-up innings
+  | compare(deliveries: cli.File?, CompareOptions)
 
 data FiguresOptions {
   counts: cli.File,  // the table of how each delivery counts
 }
 
 data GenerateOptions {
-  counts: cli.File,    // the table of how each delivery counts
-  seed: Int = 1,       // the same seed gives the same innings
-  innings: Count = 2,  // how many innings to make up
-  overs: Count = 20,   // the most overs in an innings
+  counts: cli.File,                  // the table of how each delivery counts
+  seed: Int = default_seed,          // the same seed gives the same innings
+  innings: Count = default_innings,  // how many innings to make up
+  overs: Count = default_overs,      // the most overs in an innings
+}
+
+data CompareOptions {
+  counts: cli.File,  // the table of how each delivery counts
+  summary: Bool,     // only count the changes
+  seed: Int?,        // as for generate, if there's no file
+  innings: Count?,   // as for generate, if there's no file
+  overs: Count?,     // as for generate, if there's no file
+}
+
+fn CompareOptions.asks_to_generate(self) -> Bool {
+  @seed is not none or @innings is not none or @overs is not none
 }
 
 Command is cli.Cli
+CompareOptions is cli.Cli { counts as "--table FILE" }
 GenerateOptions is cli.Cli { counts as "--table FILE" }
 FiguresOptions is cli.Cli { counts as "--table FILE" }
 
@@ -68,15 +88,41 @@ fn print_generated(options: GenerateOptions) {
   io.with_stdout(print => print(ball_log.to_csv(all_innings)))
 }
 
+fn print_comparison(file: cli.File?, options: CompareOptions) {
+  counts = read_table(options.counts)
+  all_innings = if file is some(named) {
+    read_deliveries(named, counts)
+  } else {
+    seed = options.seed else default_seed
+    generator.generate(
+      counts,
+      seed,
+      options.innings else default_innings,
+      options.overs else default_overs,
+    )
+  }
+
+  io.with_stdout(print => {
+    summary =
+      comparison.compare(all_innings, counts, text => if not options.summary { print(text) })
+    print(summary)
+  })
+}
+
 fn run(command: Command) {
   match command {
     :figures(file, options) => print_figures(file, options)
     :generate(options) => print_generated(options)
+    :compare(file, options) => print_comparison(file, options)
   }
 }
 
 fn main() -> u8 {
   command = cli.read<Command>("cricket") catch e { return cli.report(e) }
+  if command is :compare(some(_), options) and options.asks_to_generate() {
+    return cli.report(cli.invalid("cricket", "--seed, --innings and --overs don't apply to a file"))
+  }
+
   run(command) catch e {
     return match e {
       Refusal(refusal) => io.report(1, "cricket: {system.unquoted_line(refusal.message)}")

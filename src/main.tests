@@ -4,6 +4,7 @@ import ./samples { log_header, standard_csv }
 
 const short_csv: Str = embed "../examples/short.csv"
 const short_figures: Str = embed "../examples/short.figures.txt"
+const short_comparison: Str = embed "../examples/short.compare.txt"
 
 fn with_tool(scene: fn()) {
   scenarios.run(
@@ -45,5 +46,30 @@ test "figures reads what generate prints" with scenarios {
       .filter(line => line.starts_with("Innings"))
     expect headings.size == 3 and headings[0].ends_with("in 1.0 overs")
     expect run_command("generate --table table --overs 0").exit_code == 2
+  })
+}
+
+test "compare traces each change, or only counts them" with scenarios {
+  with_tool(() => {
+    expect run_command("compare short --table table") == CommandResult { stdout: short_comparison }
+    summary = run_command("compare short --table table --summary").stdout
+    expect summary.starts_with("Figures that changed") and short_comparison.ends_with(summary)
+  })
+}
+
+test "compare makes up the same innings as generate, down to their line numbers" with scenarios {
+  options = each("", " --seed -3 --innings 5 --overs 4")
+  with_tool(() => {
+    write_file("made", run_command("generate --table table{options}").stdout)
+    from_file = run_command("compare made --table table")
+    expect from_file.exit_code == 0 and from_file.stdout.contains("    line ")
+    expect run_command("compare --table table{options}") == from_file
+  })
+}
+
+test "compare refuses a file together with options for making one up" with scenarios {
+  option = each("--seed", "--innings", "--overs")
+  with_tool(() => {
+    expect run_command("compare short --table table {option} 1").exit_code == 2
   })
 }

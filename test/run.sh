@@ -6,3 +6,6 @@ table=$project/tables/standard.csv
 
 "$PROGRAM" figures "$project/examples/short.csv" --table "$table" > figures.txt
 diff "$project/examples/short.figures.txt" figures.txt
+
+"$PROGRAM" compare "$project/examples/short.csv" --table "$table" > compare.txt
+diff "$project/examples/short.compare.txt" compare.txt
