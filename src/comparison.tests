@@ -1,0 +1,202 @@
+// Tries the scoring and the traces on any table, and on innings that the generator would never
+// make.
+import random
+import ./award { best_player }
+import ./counting { Charge, Recipient, Rule }
+import ./delivery { Dismissal, Kind, Wicket }
+import ./figures { Batting, Bowling }
+import ./old_scorecard { Figures, OldScorecard }
+import ./samples { standard_table }
+import ./scoring { score }
+import ./season
+
+fn any_table(edit rng: random.Rng) -> Table {
+  if rng.chance(0.5) { return standard_table() }
+  var rules = List<Rule>()
+  for _ in Kind.all {
+    bowler_wickets = Dismissal.all.filter(_ => rng.chance(0.5))
+    rules.push(Rule {
+      is_bowled_again: rng.chance(0.3),
+      is_faced: rng.chance(0.7),
+      penalty: if rng.chance(0.7) { 0 } else { rng.between(1, 2) },
+      runs_to: Recipient.all[rng.below(2)],
+      bowler_concedes: [Charge.all, Charge.penalty, Charge.nothing][rng.below(3)],
+      bowler_wickets,
+      other_wickets: Dismissal.all.filter(how => not bowler_wickets.has(how)),
+    })
+  }
+
+  Table { rules }
+}
+
+// It's mostly dot balls, so that there are maidens, and the bowler can change at any time.
+fn any_innings(edit rng: random.Rng, name: Str) -> Innings {
+  var deliveries = List<Delivery>(), bowler = "Zed"
+  for line in 0..rng.between(1, 60) {
+    if rng.chance(0.06) { bowler = ["Zed", "Yan", "Xi"][rng.below(3)] }
+    batter = ["Ann", "Bob"][rng.below(2)]
+    kind = if rng.chance(0.8) { Kind.fair } else { Kind.all[rng.below(Kind.all.size)] }
+    runs = if rng.chance(if kind == :fair { 0.9 } else { 0.5 }) { 0 } else { rng.between(1, 6) }
+    how = Dismissal.all[rng.below(Dismissal.all.size)]
+    player = if rng.chance(0.8) { batter } else { "Cy" }
+    wicket = if rng.chance(0.04) { Wicket { how, player } } else { none }
+    deliveries.push(Delivery { line, bowler, batter, kind, runs, wicket })
+  }
+
+  Innings { name, deliveries }
+}
+
+// Cuts the innings into overs, and looks at each whole one.
+fn model_maidens(player: Str, deliveries: [Delivery], counts: Table) -> Int {
+  var maidens = 0, over = List<Delivery>()
+  for ball in deliveries {
+    over.push(ball)
+    if over.count(each => not counts.rule(each.kind).is_bowled_again) < 6 { continue }
+    if over.all(each => each.bowler == player and is_free(each, counts.rule(each.kind))) {
+      maidens += 1
+    }
+
+    over.clear()
+  }
+
+  maidens
+}
+
+fn is_free(ball: Delivery, rule: Rule) -> Bool {
+  rule.bowler_concedes == :nothing
+    or (rule.penalty == 0 and (rule.bowler_concedes == :penalty or ball.runs == 0))
+}
+
+test "maidens, balls faced and outs match a plain count" (seed: Int) {
+  var rng = random.new(seed)
+  counts = any_table(edit rng)
+  deliveries = any_innings(edit rng, "1").deliveries
+  card = score(deliveries, counts)
+  for player in ["Zed", "Yan", "Xi"] {
+    expect card.bowling(player).maidens == model_maidens(player, deliveries, counts)
+  }
+
+  for player in ["Ann", "Bob", "Cy"] {
+    faced = deliveries.count(ball => ball.batter == player and counts.rule(ball.kind).is_faced)
+    expect card.batting(player).balls == faced
+    expect card.batting(player).outs == deliveries.count(ball => ball.wicket?.player == player)
+  }
+}
+
+fn one_if(condition: Bool) -> Int {
+  if condition { 1 } else { 0 }
+}
+
+// How much the balls that are listed for this reason add to the old figure.
+fn shift(causes: [Cause], reason: Reason) -> Int {
+  causes.filter(cause => cause.reasons.has(reason)).sum(cause => {
+    before = cause.ball.before
+    after = cause.ball.after
+    match reason {
+      :runs => after.runs - before.runs
+      :conceded => after.conceded - before.conceded
+      :faced => one_if(after.is_faced) - one_if(before.is_faced)
+      :counted => one_if(after.advances_over) - one_if(before.advances_over)
+      :credited => one_if(after.is_credited) - one_if(before.is_credited)
+      :maiden => one_if(after.ends_maiden) - one_if(before.ends_maiden)
+      :tenth => 1
+      :shared_over => 0
+    }
+  })
+}
+
+// Works out a new average from nothing but the old figures and the listed balls.
+fn corrected(measure: Measure, before: Figures, causes: [Cause]) -> Average? {
+  batting = Batting {
+    runs: before.runs + shift(causes, :runs),
+    balls: before.balls_faced + shift(causes, :faced),
+    outs: before.outs,
+  }
+
+  // In sixtieths of an over, a tenth is 6 and a ball is 10.
+  sixtieths = 6 * before.overs + 4 * shift(causes, :tenth) + 10 * shift(causes, :counted)
+  expect measure != :economy or sixtieths % 10 == 0
+  bowling = Bowling {
+    balls: sixtieths / 10,
+    conceded: before.conceded + shift(causes, :conceded),
+    wickets: before.wickets + shift(causes, :credited),
+  }
+
+  match measure {
+    :batting_average => batting.average()
+    :strike_rate => batting.strike_rate()
+    :bowling_average => bowling.average()
+    :economy => bowling.economy()
+  }
+}
+
+test "every changed average is listed, and its balls explain all of the change" (seed: Int) {
+  var rng = random.new(seed), tracer = AverageTracer.new(), totals = season.Season.new()
+  counts = any_table(edit rng)
+  replays = ["1", "2", "3"].map(name => Replay.of(any_innings(edit rng, name), counts))
+  for replay in replays {
+    tracer.add(replay)
+    totals.add(replay.after)
+  }
+
+  changes = tracer.changes()
+  for player in totals.batters.keys() + totals.bowlers.keys() {
+    before = OldScorecard.season(
+      replays.filter_map(
+        replay => replay.before.batters.get(player) else replay.before.bowlers.get(player)
+      )
+    )
+
+    for (measure, old_hundredths, after) in [
+      (Measure.batting_average, before.batting_average, totals.batting(player).average()),
+      (Measure.strike_rate, before.strike_rate, totals.batting(player).strike_rate()),
+      (Measure.bowling_average, before.bowling_average, totals.bowling(player).average()),
+      (Measure.economy, before.economy, totals.bowling(player).economy()),
+    ] {
+      listed = changes.filter(change => change.player == player and change.measure == measure)
+      expect listed.size == one_if(old_hundredths != after?.units)
+      for change in listed {
+        expect change.before?.units == old_hundredths and change.after == after
+        expect not change.causes.is_empty()
+        expect corrected(measure, before.figures, change.causes) == after
+      }
+    }
+  }
+}
+
+test "every changed count of maidens is listed, with a reason for each maiden" (seed: Int) {
+  var rng = random.new(seed)
+  counts = any_table(edit rng)
+  replay = Replay.of(any_innings(edit rng, "1"), counts)
+  for player, bowling in replay.after.bowlers {
+    gain = bowling.maidens - replay.before.bowlers[player].maidens
+    listed = maiden_changes(replay).filter(change => change.player == player)
+    expect listed.size == one_if(gain != 0)
+    for change in listed {
+      expect shift(change.causes, :maiden) == gain
+
+      // A maiden can't be its own reason.
+      expect change.causes[0].reasons != [:maiden]
+    }
+  }
+}
+
+test "every changed award is listed, and its balls explain both winners' points" (seed: Int) {
+  var rng = random.new(seed)
+  counts = any_table(edit rng)
+  replay = Replay.of(any_innings(edit rng, "1"), counts)
+  change = award_change(replay) else {
+    expect replay.before.best_player == best_player(replay.after)?.player
+    return
+  }
+
+  expect not change.causes.is_empty()
+  for player in [change.before, change.after] {
+    before = replay.before.batters.get(player) else replay.before.bowlers[player]
+    batted = change.causes.filter(cause => cause.ball.delivery.batter == player)
+    bowled = change.causes.filter(cause => cause.ball.delivery.bowler == player)
+    expect before.runs + shift(batted, :runs) == replay.after.batting(player).runs
+    expect before.wickets + shift(bowled, :credited) == replay.after.bowling(player).wickets
+    expect before.maidens + shift(bowled, :maiden) == replay.after.bowling(player).maidens
+  }
+}
