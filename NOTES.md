@@ -12,3 +12,17 @@
 4. Runs go to, and count against, the player that the table says, and nobody else.
 5. 4.3 overs is 27 balls, in every sum and every average.
 6. Every figure that changed is listed with the balls that changed it, and those balls explain all of the change.
+
+## Other rules
+- An over is six balls that count. A maiden is a whole over by one bowler who concedes nothing in it, so byes don't spoil one, and an over that bowlers share is nobody's.
+- A tie for the award goes to a batter before a bowler, and then to whoever appeared first.
+- Averages cover all the innings in a file, and are cut to two places and not rounded. One with nothing to divide by is `-` in the figures, and `none` in a comparison.
+- The averages that are compared are the batting average, strike rate, bowling average and economy rate. One is listed only if its two places change.
+- Maidens are listed only if a bowler's count for an innings changes.
+- A ball is named as in a commentary, so the first over runs from 0.1 to 0.6. One that's bowled again shares its number with the next, and the line number tells them apart. For made-up innings, that's the line in what `generate` prints.
+- The old scorecard never reads the table, so it always gives one run for a wide or a no-ball. Both scorers get the same deliveries, and made-up overs end when the table says.
+- A name is one player throughout a file, and its case matters. Spaces around a cell are ignored. A name can't be empty or have control characters.
+- Nothing is printed for a file with a mistake in it. These are mistakes: a dismissal that the table doesn't list for that delivery, a non-striker who's out other than by `run_out` or `obstructing`, a batter who plays on after being out, a player on both sides of one innings, and an innings that resumes after another has begun.
+- A file may have any number of players, wickets and overs in an innings. A batter who neither received a delivery nor was out isn't on the card.
+- A table is refused if it has a missing or repeated row, lists a dismissal in both columns of a row, or has every delivery bowled again.
+- Made-up innings come in pairs, between two sides of eleven, and the second ends once it passes the first's total. The defaults are seed 1, two innings and 20 overs.
