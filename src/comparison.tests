@@ -13,9 +13,10 @@ import ./season
 fn any_table(edit rng: random.Rng) -> Table {
   if rng.chance(0.5) { return standard_table() }
   var rules = List<Rule>()
-  for _ in Kind.all {
+  for kind in Kind.all {
     bowler_wickets = Dismissal.all.filter(_ => rng.chance(0.5))
     rules.push(Rule {
+      kind,
       is_bowled_again: rng.chance(0.3),
       is_faced: rng.chance(0.7),
       penalty: if rng.chance(0.7) { 0 } else { rng.between(1, 2) },

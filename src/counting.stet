@@ -7,6 +7,7 @@ pub type Recipient = batter | extras
 pub type Charge = all | penalty | nothing
 
 pub data Rule {
+  kind: Kind,  // the row's own `delivery` cell
   is_bowled_again: Bool,
   is_faced: Bool,
   penalty: Runs,  // always goes to extras
@@ -21,9 +22,18 @@ pub fn Rule.allows(self, dismissal: Dismissal) -> Bool {
 }
 
 // The rules are in the order of Kind's cases.
-pub data Table { rules: List<Rule> } where rules.size == Kind.all.size
+pub data Table { rules: List<Rule> }
+  where rules.size == Kind.all.size and every at, rule in rules { Int(rule.kind) == at }
 
-pub fn Table.rule(self, kind: Kind) -> read Rule { @rules[Int(kind)] }
+pub fn Table.rule(self, kind: Kind) -> read Rule {
+  // **A delivery is scored by the row that names its kind,** and no other row names it.
+  claim result.kind == kind and @rules.has(result)
+  claim every rule in @rules {
+    if rule.kind == kind { rule == result }
+  }
+
+  @rules[Int(kind)]
+}
 
 type Answer = yes | no
 
@@ -61,6 +71,24 @@ pub fn Table.parse(text: Str) -> Table {
 }
 
 fn parse_rule(line: Int, row: Row) -> Rule {
+  // A rule says what its own row does.
+  claim if succeeds {
+    result.kind == row.delivery
+      and result.is_bowled_again == (row.bowled_again != :no)
+      and result.is_faced == (row.faced != :no)
+      and result.penalty == row.penalty
+      and result.runs_to == row.runs_to
+      and result.bowler_concedes == row.bowler_concedes
+  }
+
+  // A bowler can only be credited with a dismissal that's named in the bowler's column.
+  claim if succeeds {
+    every how: Dismissal {
+      result.bowler_wickets.has(how) == names(row.bowler_wickets, how)
+        and result.other_wickets.has(how) == names(row.other_wickets, how)
+    }
+  }
+
   bowler_wickets = parse_dismissals(line, row.bowler_wickets)
   other_wickets = parse_dismissals(line, row.other_wickets)
   if bowler_wickets.first_where(dismissal => other_wickets.has(dismissal)) is some(repeated) {
@@ -68,6 +96,7 @@ fn parse_rule(line: Int, row: Row) -> Rule {
   }
 
   Rule {
+    kind: row.delivery,
     is_bowled_again: row.bowled_again == :yes,
     is_faced: row.faced == :yes,
     penalty: row.penalty,
@@ -78,7 +107,13 @@ fn parse_rule(line: Int, row: Row) -> Rule {
   }
 }
 
+spec fn names(cell: Str, how: Dismissal) -> Bool { cell.word_list().has(how.name) }
+
 fn parse_dismissals(line: Int, cell: Str) -> List<Dismissal> {
+  claim if succeeds {
+    every how: Dismissal { result.has(how) == names(cell, how) }
+  }
+
   var dismissals = List<Dismissal>()
   for word in cell.words() {
     dismissal = Dismissal.from_name(word) else fail bad_line(line, "{word} isn't a dismissal")

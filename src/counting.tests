@@ -7,6 +7,7 @@ fn refusal(text: Str) -> Text {
 
 test "each column is read into its rule" {
   expect standard_table().rule(:wide) == Rule {
+    kind: :wide,
     is_bowled_again: true,
     is_faced: false,
     penalty: 1,
@@ -17,6 +18,7 @@ test "each column is read into its rule" {
   }
 
   expect standard_table().rule(:leg_bye) == Rule {
+    kind: :leg_bye,
     is_bowled_again: false,
     is_faced: true,
     penalty: 0,
@@ -25,6 +27,15 @@ test "each column is read into its rule" {
     bowler_wickets: [],
     other_wickets: [:run_out, :obstructing],
   }
+}
+
+// The standard table's rows for byes and leg byes are alike, so it couldn't show a mix-up.
+test "each kind of delivery gets its own row, wherever that is in the file" {
+  names = ["bye", "no_ball_bye", "fair", "leg_bye", "wide", "no_ball"]
+  var text = "{standard_csv.lines()[0]}\n"
+  for at, name in names { text.add("{name},no,yes,{at},batter,all,,\n") }
+  counts = Table.parse(text)
+  for kind in Kind.all { expect names[counts.rule(kind).penalty] == kind.name }
 }
 
 test "the order of the rows, and spaces around cells, don't matter" {
