@@ -1,4 +1,6 @@
 // Scores an innings from its deliveries, as the table says.
+part proofs/scoring
+
 import ./counting { Rule, Table }
 import ./delivery { Delivery }
 import ./figures { Batting, Bowling, Effect, balls_per_over }
@@ -19,8 +21,20 @@ pub type Card {
   // Every ball of the innings is in some bowler's figures.
   claim @bowlers.values().sum(bowling => bowling.balls) == @balls
 
+  // Nobody has more maidens than overs, even counting the balls so far of one that may become one.
+  claim @balls >= 0 and every player: Text {
+    6 * (@bowlers.get(player)?.maidens else 0)
+        + (if @over.is_open_to(player) { @balls % 6 } else { 0 })
+      <= (@bowlers.get(player)?.balls else 0)
+  }
+
 // A maiden is a whole over by one bowler that costs them no runs.
 type Over = not_started | maiden_so_far(bowler: Text) | not_a_maiden
+
+// Whether the over could still be this player's maiden.
+spec fn Over.is_open_to(self, player: Str) -> Bool {
+  self is :not_started or (self is :maiden_so_far(bowler) and bowler == player)
+}
 
 fn Over.after(self, bowler: Str, conceded: Int) -> Over {
   can_be_maiden = match self {
@@ -47,6 +61,14 @@ pub fn score(deliveries: [Delivery], counts: Table) -> Card {
     )
   }
 
+  // **An over ends on its sixth ball that counts,** and so never on one that's bowled again.
+  claim result.effects.size == deliveries.size
+  claim every at, ball in deliveries {
+    result.effects[at].ends_over
+      == (not counts.rule(ball.kind).is_bowled_again
+        and balls_in(deliveries[..at], counts) % 6 == 5)
+  }
+
   // **A bowler is credited with a dismissal only when the table says so,** and always then.
   claim every player: Text {
     result.bowling(player).wickets == deliveries.count(
@@ -65,9 +87,56 @@ pub fn score(deliveries: [Delivery], counts: Table) -> Card {
       == deliveries.sum(ball => charge_due(player, ball, counts.rule(ball.kind)))
   }
 
+  // **A bowler's maidens are the finished overs that they bowled alone, and conceded nothing in.**
+  claim every player: Text {
+    result.bowling(player).maidens == maidens_due(player, deliveries, counts)
+  }
+
   var card = Card {}
-  for ball in deliveries { card.record(ball, counts.rule(ball.kind)) }
+  for at, ball in deliveries {
+    invariant card.balls == balls_in(deliveries[..at], counts)
+
+    // The maidens so far are right, and `over` knows who can still have the next.
+    invariant every player: Text {
+      card.bowling(player).maidens == maidens_due(player, deliveries[..at], counts)
+    }
+
+    invariant every player: Text {
+      card.over.is_open_to(player) == is_clean(player, card.balls / 6, deliveries[..at], counts)
+    }
+
+    prove every player: Text {
+      maidens_follow(player, deliveries[..at], deliveries[..at + 1], ball, counts)
+    } by {
+      one_more_ball(player, deliveries[..at], deliveries[..at + 1], ball, counts)
+    }
+
+    card.record(ball, counts.rule(ball.kind))
+  }
+
   card
+}
+
+spec fn balls_in(deliveries: [Delivery], counts: Table) -> Int {
+  deliveries.count(ball => not counts.rule(ball.kind).is_bowled_again)
+}
+
+spec fn is_free(player: Str, ball: Delivery, rule: Rule) -> Bool {
+  ball.bowler == player and charge_due(player, ball, rule) == 0
+}
+
+// Overs are numbered from 0. A delivery that's bowled again is in the over of the ball after it.
+spec fn is_clean(player: Str, over: Int, deliveries: [Delivery], counts: Table) -> Bool {
+  every at, ball in deliveries {
+    if balls_in(deliveries[..at], counts) / 6 == over {
+      is_free(player, ball, counts.rule(ball.kind))
+    }
+  }
+}
+
+spec fn maidens_due(player: Str, deliveries: [Delivery], counts: Table) -> Int {
+  range_list(0, balls_in(deliveries, counts) / 6)
+    .count(over => is_clean(player, over, deliveries, counts))
 }
 
 spec fn is_bowlers_wicket(ball: Delivery, rule: Rule) -> Bool {
@@ -131,6 +200,17 @@ fn Card.record(edit self, ball: Delivery, rule: Rule) {
 
   claim every player: Text {
     is_charged(player, (old self).bowling(player), @bowling(player), ball, rule)
+  }
+
+  // An over ends on its sixth ball, and is then a maiden for whoever it was still open to.
+  claim @effects.size == (old @effects).size + 1 and (old @effects).is_prefix_of(@effects)
+  claim @effects[@effects.size - 1].ends_over == (not rule.is_bowled_again and old @balls % 6 == 5)
+  claim every player: Text {
+    stays_clean = (old @over).is_open_to(player) and is_free(player, ball, rule)
+    ends_over = not rule.is_bowled_again and old @balls % 6 == 5
+    @over.is_open_to(player) == (ends_over or stays_clean)
+      and @bowling(player).maidens
+        == (old self).bowling(player).maidens + if ends_over and stays_clean { 1 } else { 0 }
   }
 
   // Nobody loses runs, and no bowler pays for more than the team gained.
