@@ -92,6 +92,34 @@ pub fn score(deliveries: [Delivery], counts: Table) -> Card {
     result.bowling(player).maidens == maidens_due(player, deliveries, counts)
   }
 
+  // A batter faces the balls that the table says, and is out only when a delivery names them.
+  claim every player: Text {
+    result.batting(player).balls
+      == deliveries.count(ball => ball.batter == player and counts.rule(ball.kind).is_faced)
+  }
+
+  claim every player: Text {
+    result.batting(player).outs == deliveries.count(ball => dismisses(player, ball))
+  }
+
+  claim result.wickets() == deliveries.count(ball => ball.wicket is not none)
+
+  // What a trace says that a ball now does is what the table says.
+  claim every at, ball in deliveries {
+    is_effect_of(result.effects[at], ball, counts.rule(ball.kind))
+  }
+
+  claim every at, ball in deliveries {
+    result.effects[at].ends_maiden
+      == (result.effects[at].ends_over
+        and is_clean(
+          ball.bowler,
+          balls_in(deliveries[..at], counts) / 6,
+          deliveries[..at + 1],
+          counts,
+        ))
+  }
+
   var card = Card {}
   for at, ball in deliveries {
     invariant card.balls == balls_in(deliveries[..at], counts)
@@ -111,6 +139,14 @@ pub fn score(deliveries: [Delivery], counts: Table) -> Card {
       one_more_ball(player, deliveries[..at], deliveries[..at + 1], ball, counts)
     }
 
+    proof joins_its_over(
+      ball.bowler,
+      card.balls / 6,
+      deliveries[..at],
+      deliveries[..at + 1],
+      ball,
+      counts,
+    )
     card.record(ball, counts.rule(ball.kind))
   }
 
@@ -150,6 +186,19 @@ spec fn runs_due(player: Str, ball: Delivery, rule: Rule) -> Int {
 spec fn charge_due(player: Str, ball: Delivery, rule: Rule) -> Int {
   if ball.bowler != player or rule.bowler_concedes == :nothing { return 0 }
   rule.penalty + if rule.bowler_concedes == :all { ball.runs } else { 0 }
+}
+
+spec fn dismisses(player: Str, ball: Delivery) -> Bool {
+  ball.wicket is some(wicket) and wicket.player == player
+}
+
+spec fn is_effect_of(effect: Effect, ball: Delivery, rule: Rule) -> Bool {
+  effect.runs == runs_due(ball.batter, ball, rule)
+    and effect.runs + effect.extras == ball.runs + rule.penalty
+    and effect.conceded == charge_due(ball.bowler, ball, rule)
+    and effect.is_faced == rule.is_faced
+    and effect.advances_over != rule.is_bowled_again
+    and effect.is_credited == is_bowlers_wicket(ball, rule)
 }
 
 spec fn is_charged(
@@ -199,12 +248,30 @@ fn Card.record(edit self, ball: Delivery, rule: Rule) {
   }
 
   claim every player: Text {
+    @batting(player).balls
+        == (old self).batting(player).balls
+          + (if ball.batter == player and rule.is_faced { 1 } else { 0 })
+      and @batting(player).outs
+        == (old self).batting(player).outs + (if dismisses(player, ball) { 1 } else { 0 })
+  }
+
+  claim @batters.values().sum(batting => batting.outs)
+    == (old @batters).values().sum(batting => batting.outs)
+      + if ball.wicket is none { 0 } else { 1 }
+  claim every player: Text {
     is_charged(player, (old self).bowling(player), @bowling(player), ball, rule)
   }
 
   // An over ends on its sixth ball, and is then a maiden for whoever it was still open to.
   claim @effects.size == (old @effects).size + 1 and (old @effects).is_prefix_of(@effects)
-  claim @effects[@effects.size - 1].ends_over == (not rule.is_bowled_again and old @balls % 6 == 5)
+  claim @effects.last() is some(added)
+    and is_effect_of(added, ball, rule)
+    and added.ends_over == (not rule.is_bowled_again and old @balls % 6 == 5)
+    and added.ends_maiden
+      == (added.ends_over
+        and (old @over).is_open_to(ball.bowler)
+        and is_free(ball.bowler, ball, rule))
+
   claim every player: Text {
     stays_clean = (old @over).is_open_to(player) and is_free(player, ball, rule)
     ends_over = not rule.is_bowled_again and old @balls % 6 == 5
