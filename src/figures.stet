@@ -34,9 +34,26 @@ pub fn Bowling.plus(self, other: Bowling) -> Bowling {
 // the figures behind it do.
 pub type Average = Decimal(2)
 
-pub fn Batting.average(self) -> Average? { ratio(@runs, @outs) }
-pub fn Batting.strike_rate(self) -> Average? { ratio(100 * @runs, @balls) }
-pub fn Bowling.average(self) -> Average? { ratio(@conceded, @wickets) }
+// Runs for each time out.
+pub fn Batting.average(self) -> Average? {
+  claim is_cut_from(result, @runs, @outs)
+
+  ratio(@runs, @outs)
+}
+
+// Runs for each hundred balls faced.
+pub fn Batting.strike_rate(self) -> Average? {
+  claim is_cut_from(result, 100 * @runs, @balls)
+
+  ratio(100 * @runs, @balls)
+}
+
+// Runs conceded for each wicket.
+pub fn Bowling.average(self) -> Average? {
+  claim is_cut_from(result, @conceded, @wickets)
+
+  ratio(@conceded, @wickets)
+}
 
 // Runs conceded for each over.
 pub fn Bowling.economy(self) -> Average? {
@@ -49,6 +66,14 @@ pub fn Bowling.economy(self) -> Average? {
   ratio(balls_per_over * @conceded, @balls)
 }
 
+// An average is missing only if there's nothing to divide by. Otherwise it's never too high, and is
+// less than a hundredth too low. No figure on a card is negative.
+spec fn is_cut_from(average: Average?, amount: Int, divisor: Int) -> Bool {
+  known = average else return divisor == 0
+  if amount < 0 or divisor < 0 { return true }
+  known.units * divisor <= 100 * amount < (known.units + 1) * divisor
+}
+
 fn ratio(amount: Int, divisor: Int) -> Average? {
   if divisor == 0 { none } else { Average.units(100 * amount / divisor) }
 }
@@ -56,4 +81,12 @@ fn ratio(amount: Int, divisor: Int) -> Average? {
 pub fn average_text(average: Average?) -> Text { average.map(known => known.text()) else "-" }
 
 // Writes 27 balls as "4.3".
-pub fn overs_text(balls: Int) -> Text { "{balls / balls_per_over}.{balls % balls_per_over}" }
+pub fn overs_text(balls: Int) -> Text {
+  claim every whole: Int, extra: Int {
+    if whole >= 0 and 0 <= extra <= 5 and balls == 6 * whole + extra {
+      result.bytes == signed_decimal(whole) + ['.'] + signed_decimal(extra)
+    }
+  }
+
+  "{balls / balls_per_over}.{balls % balls_per_over}"
+}

@@ -7,7 +7,12 @@ pub type Season {
   pub readonly bowlers: Map<Text, Bowling> = Map(),
 }
 
-pub fn Season.new() -> Season { Season {} }
+pub fn Season.new() -> Season {
+  claim result.batters.is_empty() and result.bowlers.is_empty()
+
+  Season {}
+}
+
 pub fn Season.batting(self, player: Str) -> Batting { @batters.get(player) else Batting {} }
 pub fn Season.bowling(self, player: Str) -> Bowling { @bowlers.get(player) else Bowling {} }
 
@@ -15,6 +20,23 @@ pub fn Season.add(edit self, card: Card) {
   // Overs are added as balls, so 4.3 and 2.4 make 7.1.
   claim every player: Text {
     @bowling(player).balls == (old self).bowling(player).balls + card.bowling(player).balls
+  }
+
+  // The innings adds to each player's other figures too, and to nobody else's.
+  claim every player: Text {
+    before = (old self).bowling(player)
+    added = card.bowling(player)
+    @bowling(player).conceded == before.conceded + added.conceded
+      and @bowling(player).wickets == before.wickets + added.wickets
+      and @bowling(player).maidens == before.maidens + added.maidens
+  }
+
+  claim every player: Text {
+    before = (old self).batting(player)
+    added = card.batting(player)
+    @batting(player).runs == before.runs + added.runs
+      and @batting(player).balls == before.balls + added.balls
+      and @batting(player).outs == before.outs + added.outs
   }
 
   for player, batting in card.batters { @batters[player] = @batting(player).plus(batting) }
