@@ -19,6 +19,18 @@ pub fn best_player(card: Card) -> Award? {
         and best.points == 10 * bowling.maidens + 20 * bowling.wickets)
   }
 
+  // Of those who tie, it's the first batter on the card, or if there's none the first bowler.
+  claim if result is some(best) {
+    batter = card.batters.entry_list().first_where(entry => entry.value.runs == best.points)
+    bowler = card.bowlers.entry_list()
+      .first_where(entry => 10 * entry.value.maidens + 20 * entry.value.wickets == best.points)
+    if batter is some(first) {
+      first.key == best.player
+    } else {
+      bowler is some(first) and first.key == best.player
+    }
+  }
+
   batters = card.batters.map((player, batting) => Award { player, points: batting.runs })
   bowlers = card.bowlers.map((player, bowling) => Award {
     player,
