@@ -24,6 +24,13 @@ pub fn any_applies(reasons: [Reason], ball: Ball) -> Bool {
 
 // Returns none if none of the candidates applies to the ball.
 pub fn Cause.of(ball: Ball, candidates: [Reason]) -> Cause? {
+  claim (result is none) == every reason in candidates { not applies(reason, ball) }
+  claim if result is some(cause) {
+    cause.ball == ball and every reason: Reason {
+      cause.reasons.has(reason) == (candidates.has(reason) and applies(reason, ball))
+    }
+  }
+
   if not any_applies(candidates, ball) { return none }
   Cause { ball, reasons: candidates.filter(reason => applies(reason, ball)) }
 }

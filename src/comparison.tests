@@ -6,7 +6,7 @@ import ./counting { Charge, Recipient, Rule }
 import ./delivery { Dismissal, Kind, Wicket }
 import ./figures { Batting, Bowling }
 import ./old_scorecard { Figures, OldScorecard }
-import ./samples { standard_table }
+import ./samples { outline, standard_table }
 import ./scoring { score }
 import ./season
 
@@ -199,5 +199,114 @@ test "every changed award is listed, and its balls explain both winners' points"
     expect before.runs + shift(batted, :runs) == replay.after.batting(player).runs
     expect before.wickets + shift(bowled, :credited) == replay.after.bowling(player).wickets
     expect before.maidens + shift(bowled, :maiden) == replay.after.bowling(player).maidens
+  }
+}
+
+fn cut_after(balls: [Ball], is_last: fn(Ball) -> Bool) -> List<List<Ball>> {
+  var parts: List<List<Ball>> = [[]]
+  for ball in balls {
+    parts[parts.size - 1].push(ball)
+    if is_last(ball) { parts.push([]) }
+  }
+
+  parts
+}
+
+// The lines and reasons that NOTES.md says to list for a change in one bowler's maidens.
+fn model_maiden_causes(balls: [Ball]) -> List<Text> {
+  var in_maidens = cut_after(balls, ball => ball.before.ends_over)
+    .filter(over => over.any(ball => ball.before.ends_maiden))
+    .flat_map(over => over)
+
+  for _, over in balls.group_by(ball => ball.balls_before / 6) {
+    if over.any(ball => ball.after.ends_maiden) { in_maidens.extend(over) }
+  }
+
+  var listed = List<Text>()
+  for spell in cut_after(balls, ball => ball.before.ends_over and ball.after.ends_over) {
+    last =
+      spell.find_last_where(ball => ball.before.ends_maiden != ball.after.ends_maiden) else continue
+    for ball in spell[..last + 1] {
+      var reasons = ""
+      if ball.before.conceded != ball.after.conceded and in_maidens.has(ball) {
+        reasons.add(" conceded")
+      }
+
+      if ball.before.advances_over != ball.after.advances_over { reasons.add(" counted") }
+      if ball.is_in_shared_over { reasons.add(" shared_over") }
+      if ball.before.ends_maiden != ball.after.ends_maiden { reasons.add(" maiden") }
+      if not reasons.is_empty() { listed.push("{ball.delivery.line}{reasons}") }
+    }
+  }
+
+  listed
+}
+
+test "a change in maidens lists the balls that had a part in it, and no others" (seed: Int) {
+  var rng = random.new(seed)
+  counts = any_table(edit rng)
+  for _ in 0..5 {
+    replay = Replay.of(any_innings(edit rng, "1"), counts)
+    for change in maiden_changes(replay) {
+      bowled = replay.balls.filter(ball => ball.delivery.bowler == change.player)
+      expect outline(change.causes) == model_maiden_causes(bowled)
+    }
+  }
+}
+
+// Whether the reason is a real difference, in a figure of this player's.
+fn moves_figure(player: Str, cause: Cause, reason: Reason) -> Bool {
+  ball = cause.ball
+  owner = if reason is :runs | :faced { ball.delivery.batter } else { ball.delivery.bowler }
+  owner == player
+    and (shift([cause], reason) != 0 or (reason == :shared_over and ball.is_in_shared_over))
+}
+
+table figures_behind(measure: Measure) -> List<Reason> {
+  :batting_average => [:runs]
+  :strike_rate     => [:runs, :faced]
+  :bowling_average => [:conceded, :credited]
+  :economy         => [:conceded, :counted, :tenth]
+}
+
+fn lists_each_ball_once(causes: [Cause]) -> Bool {
+  places = causes.map(cause => (cause.ball.innings, cause.ball.delivery.line))
+  places.is_sorted()
+    and Set.of(places).size == places.size
+    and causes.all(cause => not cause.reasons.is_empty())
+}
+
+test "an average only blames balls that moved a figure that it's worked out from" (seed: Int) {
+  var rng = random.new(seed), tracer = AverageTracer.new()
+  counts = any_table(edit rng)
+  for name in ["1", "2", "3"] { tracer.add(Replay.of(any_innings(edit rng, name), counts)) }
+  for change in tracer.changes() {
+    expect lists_each_ball_once(change.causes)
+    for cause in change.causes {
+      expect cause.reasons.all(reason => figures_behind(change.measure).has(reason))
+      expect cause.reasons.all(reason => moves_figure(change.player, cause, reason))
+    }
+  }
+}
+
+test "an award only blames balls that moved the old winner's points or the new one's" (seed: Int) {
+  var rng = random.new(seed)
+  counts = any_table(edit rng)
+  for _ in 0..5 {
+    replay = Replay.of(any_innings(edit rng, "1"), counts)
+    change = award_change(replay) else continue
+    winners = [change.before, change.after]
+    maiden_causes = maiden_changes(replay)
+      .filter(maidens => winners.has(maidens.player))
+      .flat_map(maidens => maidens.causes)
+
+    expect lists_each_ball_once(change.causes)
+    for cause in change.causes {
+      for reason in cause.reasons {
+        expect winners.any(player => moves_figure(player, cause, reason))
+        expect reason is :runs | :credited
+          or maiden_causes.any(other => other.ball == cause.ball and other.reasons.has(reason))
+      }
+    }
   }
 }

@@ -22,9 +22,21 @@ fn maiden_change(innings: Replay, player: Str, balls: [Ball]) -> MaidenChange? {
 // The reason is either a run in that over, or a ball that put the two scorers' overs out of step,
 // which can be any since they last ended an over together.
 fn maiden_causes(balls: [Ball]) -> List<Cause> {
+  // **No ball is blamed for a maiden that it had no part in.**
+  claim every cause in result {
+    any at in 0..balls.size { is_fair_blame(cause, balls, at) }
+  }
+
   var causes = List<Cause>(), is_tracing = false
   var is_in_old_maiden = false, new_maiden_over: Int? = none
-  for ball in balls.reversed() {
+  for at, ball in reverse balls {
+    invariant if is_tracing { leads_to_changed_maiden(balls, at) }
+    invariant if is_in_old_maiden { is_part_of_old_maiden(balls, at) }
+    invariant if new_maiden_over is some(over) { is_new_maiden(balls, over) }
+    invariant every cause in causes {
+      any blamed in 0..balls.size { is_fair_blame(cause, balls, blamed) }
+    }
+
     if ball.before.ends_over and ball.after.ends_over { is_tracing = false }
     if ball.before.ends_over { is_in_old_maiden = ball.before.ends_maiden }
     if ball.after.ends_maiden { new_maiden_over = ball.over() }
@@ -33,10 +45,42 @@ fn maiden_causes(balls: [Ball]) -> List<Cause> {
 
     var candidates: List<Reason> = [:counted, :shared_over, :maiden]
     if is_in_old_maiden or new_maiden_over == ball.over() { candidates.insert(0, :conceded) }
-    if Cause.of(ball, candidates) is some(cause) { causes.push(cause) }
+    if Cause.of(ball, candidates) is some(cause) {
+      prove is_fair_blame(cause, balls, at)
+      causes.push(cause)
+    }
   }
 
   causes.reversed()
+}
+
+spec fn is_fair_blame(cause: Cause, balls: [Ball], at: Int) -> Bool {
+  0 <= at < balls.size
+    and cause.ball == balls[at]
+    and leads_to_changed_maiden(balls, at)
+    and (not cause.reasons.has(:conceded)
+      or is_part_of_old_maiden(balls, at)
+      or is_new_maiden(balls, balls[at].balls_before / 6))
+}
+
+// The scorers disagree about a maiden here or later, before they next end an over together.
+spec fn leads_to_changed_maiden(balls: [Ball], at: Int) -> Bool {
+  at >= 0 and any end in at..balls.size {
+    balls[end].before.ends_maiden != balls[end].after.ends_maiden and every between in at..end {
+      not (balls[between].before.ends_over and balls[between].after.ends_over)
+    }
+  }
+}
+
+spec fn is_part_of_old_maiden(balls: [Ball], at: Int) -> Bool {
+  at >= 0 and any end in at..balls.size {
+    balls[end].before.ends_maiden
+      and every between in at..end { not balls[between].before.ends_over }
+  }
+}
+
+spec fn is_new_maiden(balls: [Ball], over: Int) -> Bool {
+  any ball in balls { ball.after.ends_maiden and ball.balls_before / 6 == over }
 }
 
 // Both scorers award the same points and break ties alike. So the award only moves if the old

@@ -23,6 +23,15 @@ test "a maiden that the old code missed is traced to a wide in an earlier over" 
   expect maidens(wide + dots(5) + single + dots(6)) == ["Zed 0 to 1: 2 counted, 14 maiden"]
 }
 
+test "while the overs are out of step, byes are only blamed if they're in the maiden" {
+  spoiled_over = bye + single + dots(4)
+  expect maidens(wide + spoiled_over + bye + dots(5))
+    == ["Zed 0 to 1: 2 counted, 9 conceded, 14 maiden"]
+
+  expect maidens(wide + spoiled_over + dots(11) + single)
+    == ["Zed 2 to 1: 2 counted, 13 maiden, 14 maiden, 19 maiden"]
+}
+
 test "a maiden that never was is traced to the wide that put the overs out of step" {
   expect maidens(wide + dots(11) + single) == ["Zed 1 to 0: 2 counted, 13 maiden"]
 }
