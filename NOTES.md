@@ -27,3 +27,4 @@
 - A file may have any number of players, wickets and overs in an innings. A batter who neither received a delivery nor was out isn't on the card.
 - A table is refused if it has a missing or repeated row, lists a dismissal in both columns of a row, or has every delivery bowled again.
 - Made-up innings come in pairs, between two sides of eleven, and the second ends once it passes the first's total. The defaults are seed 1, two innings and 20 overs.
+- In made-up innings, five bowlers take an over each in turn, so nobody bowls two running or shares one. The batters change ends after odd runs and after each over.

@@ -2,33 +2,13 @@
 // make.
 import random
 import ./award { best_player }
-import ./counting { Charge, Recipient, Rule }
+import ./counting { Rule }
 import ./delivery { Dismissal, Kind, Wicket }
 import ./figures { Batting, Bowling }
 import ./old_scorecard { Figures, OldScorecard }
-import ./samples { outline, standard_table }
+import ./samples { any_table, outline }
 import ./scoring { score }
 import ./season
-
-fn any_table(edit rng: random.Rng) -> Table {
-  if rng.chance(0.5) { return standard_table() }
-  var rules = List<Rule>()
-  for kind in Kind.all {
-    bowler_wickets = Dismissal.all.filter(_ => rng.chance(0.5))
-    rules.push(Rule {
-      kind,
-      is_bowled_again: rng.chance(0.3),
-      is_faced: rng.chance(0.7),
-      penalty: if rng.chance(0.7) { 0 } else { rng.between(1, 2) },
-      runs_to: Recipient.all[rng.below(2)],
-      bowler_concedes: [Charge.all, Charge.penalty, Charge.nothing][rng.below(3)],
-      bowler_wickets,
-      other_wickets: Dismissal.all.filter(how => not bowler_wickets.has(how)),
-    })
-  }
-
-  Table { rules }
-}
 
 // It's mostly dot balls, so that there are maidens, and the bowler can change at any time.
 fn any_innings(edit rng: random.Rng, name: Str) -> Innings {

@@ -59,6 +59,9 @@ fn Play.bowl(
   bowling: Side,
   line: Int,
 ) -> Delivery {
+  // A made-up delivery that must be bowled again doesn't advance the over either.
+  claim @balls == old @balls + if counts.rule(result.kind).is_bowled_again { 0 } else { 1 }
+
   kind = pick(edit rng, Kind.all, kind => kind_weight(kind))
   rule = counts.rule(kind)
   dismissal = pick_dismissal(edit rng, kind, rule)

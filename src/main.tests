@@ -49,6 +49,13 @@ test "figures reads what generate prints" with scenarios {
   })
 }
 
+test "generate's defaults are seed 1, two innings and 20 overs" with scenarios {
+  with_tool(() => {
+    expect run_command("generate --table table")
+      == run_command("generate --table table --seed 1 --innings 2 --overs 20")
+  })
+}
+
 test "compare traces each change, or only counts them" with scenarios {
   with_tool(() => {
     expect run_command("compare short --table table") == CommandResult { stdout: short_comparison }
