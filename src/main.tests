@@ -1,6 +1,6 @@
 // These tests run the real main on a simulated machine.
 import server/scenarios { CommandResult, run_command, write_file }
-import ./samples { log_header, standard_csv }
+import ./samples { dots, log_header, standard_csv }
 
 const short_csv: Str = embed "../examples/short.csv"
 const short_figures: Str = embed "../examples/short.figures.txt"
@@ -61,6 +61,54 @@ test "compare traces each change, or only counts them" with scenarios {
     expect run_command("compare short --table table") == CommandResult { stdout: short_comparison }
     summary = run_command("compare short --table table --summary").stdout
     expect summary.starts_with("Figures that changed") and short_comparison.ends_with(summary)
+  })
+}
+
+test "compare names each ball's own innings, and counts the changes in all of them" with scenarios {
+  first: List<Text> = ["Zed,Ann,bye,1,,"] + dots(5) + ["Yan,Ann,wide,0,,", "Yan,Ann,fair,20,,"]
+  second = dots(1) + dots(5, "Yan") + dots(5) + ["Zed,Ann,fair,20,,"]
+  rows = first.map(row => "semi,{row}\n") + second.map(row => "final,{row}\n")
+  with_tool(() => {
+    write_file("cup", log_header + rows.join(""))
+    expect run_command("compare cup --table table").stdout == """
+      Innings semi
+        Old: 22 in 1.2 overs (batters 21, extras 2)
+        New: 22 in 1.1 overs (batters 20, extras 2)
+        Maidens by Zed: 0 -> 1
+          line 2, innings semi, ball 0.1, Zed to Ann, bye 1: runs conceded 1 -> 0
+          line 7, innings semi, ball 0.6, Zed to Ann, fair 0: now ends a maiden
+
+      Innings final
+        Old: 20 in 2.0 overs (batters 20, extras 0)
+        New: 20 in 2.0 overs (batters 20, extras 0)
+        Maidens by Zed: 1 -> 0
+          line 10, innings final, ball 0.1, Zed to Ann, fair 0: in an over that bowlers shared
+          line 20, innings final, ball 1.5, Zed to Ann, fair 0: no longer ends a maiden
+
+      All innings
+        Strike rate of Ann: 205.00 -> 210.52
+          line 8, innings semi, ball 1.1, Yan to Ann, wide 0: batter's runs 1 -> 0; no longer a ball faced
+        Economy of Zed: 10.00 -> 9.23
+          line 2, innings semi, ball 0.1, Zed to Ann, bye 1: runs conceded 1 -> 0
+          line 21, innings final, ball 1.6, Zed to Ann, fair 20: was taken for a tenth of an over
+        Economy of Yan: 30.00 -> 21.00
+          line 8, innings semi, ball 1.1, Yan to Ann, wide 0: no longer advances the over; was taken for a tenth of an over
+          line 9, innings semi, ball 1.1, Yan to Ann, fair 20: was taken for a tenth of an over
+          line 11, innings final, ball 0.2, Yan to Ann, fair 0: was taken for a tenth of an over
+          line 12, innings final, ball 0.3, Yan to Ann, fair 0: was taken for a tenth of an over
+          line 13, innings final, ball 0.4, Yan to Ann, fair 0: was taken for a tenth of an over
+          line 14, innings final, ball 0.5, Yan to Ann, fair 0: was taken for a tenth of an over
+          line 15, innings final, ball 0.6, Yan to Ann, fair 0: was taken for a tenth of an over
+
+      Figures that changed in 2 innings, of 20 deliveries
+        Maidens          2
+        Best player      0
+        Batting average  0
+        Strike rate      1
+        Bowling average  0
+        Economy          2
+
+      """
   })
 }
 

@@ -1,0 +1,305 @@
+#!/usr/bin/env python3
+"""Checks all that `compare` prints against a plain model of both scorers and of the report.
+
+The model is written from README.md and NOTES.md. It reads the table itself, and works a whole over
+at a time where the program works a ball at a time.
+"""
+import csv
+import os
+import random
+import subprocess
+from collections import Counter, defaultdict
+from itertools import groupby
+from pathlib import Path
+from types import SimpleNamespace
+
+STANDARD = Path(__file__).resolve().parent.parent / "tables" / "standard.csv"
+KINDS = ["fair", "wide", "no_ball", "no_ball_bye", "bye", "leg_bye"]
+DISMISSALS = ["bowled", "caught", "stumped", "run_out", "obstructing"]
+
+# Each average's amount, divisor and scale, and the reasons that can change it. Old overs are in
+# tenths, and new ones in balls.
+BATTING = [
+    ("Batting average", "runs", "outs", 1, ["runs"]),
+    ("Strike rate", "runs", "faced", 100, ["runs", "faced"]),
+]
+BOWLING = [
+    ("Bowling average", "conceded", "credited", 1, ["conceded", "credited"]),
+    ("Economy", "conceded", "sixtieths", 60, ["conceded", "counted", "tenth"]),
+]
+
+
+def run(*arguments):
+    command = [os.environ["PROGRAM"], *arguments]
+    return subprocess.run(command, check=True, stdout=subprocess.PIPE, text=True).stdout
+
+
+def grouped(items, key):
+    groups = defaultdict(list)
+    for item in items:
+        groups[key(item)].append(item)
+    return groups
+
+
+def old_effect(ball):
+    is_no_ball = ball.delivery.startswith("no_ball")
+    total = ball.runs + (is_no_ball or ball.delivery == "wide")
+    return Counter(
+        total=total,
+        runs={"fair": total, "wide": total, "no_ball": ball.runs}.get(ball.delivery, 0),
+        extras={"fair": 0, "no_ball": 1}.get(ball.delivery, total),
+        faced=1,
+        counted=int(not is_no_ball),
+        conceded=total,
+        credited=int(bool(ball.dismissal)),
+    )
+
+
+def new_effect(ball, row):
+    penalty = int(row["penalty"])
+    total = ball.runs + penalty
+    runs = ball.runs if row["runs_to"] == "batter" else 0
+    return Counter(
+        total=total,
+        runs=runs,
+        extras=total - runs,
+        faced=int(row["faced"] == "yes"),
+        counted=int(row["bowled_again"] == "no"),
+        conceded={"all": total, "penalty": penalty, "nothing": 0}[row["bowler_concedes"]],
+        credited=int(ball.dismissal in row["bowler_wickets"].split()),
+    )
+
+
+def cut_into_overs(balls, scorer):
+    """Marks the ends of overs and the maidens, and returns the overs. The last is unfinished."""
+    overs = [[]]
+    for ball in balls:
+        overs[-1].append(ball)
+        if sum(each.by[scorer]["counted"] for each in overs[-1]) == 6:
+            ball.by[scorer]["ends_over"] = 1
+            if all(each.bowler == ball.bowler and not each.by[scorer]["conceded"] for each in overs[-1]):
+                ball.by[scorer]["maiden"] = 1
+                for each in overs[-1]:
+                    each.is_in_maiden = True
+            overs.append([])
+    return overs
+
+
+def read_balls(deliveries, table):
+    rows = {row["delivery"]: row for row in csv.DictReader(table.splitlines())}
+    for line, cells in enumerate(csv.DictReader(deliveries.splitlines()), start=2):
+        ball = SimpleNamespace(**cells, line=line, is_in_maiden=False, tenth=False)
+        ball.runs = int(ball.runs)
+        ball.by = {"old": old_effect(ball), "new": new_effect(ball, rows[ball.delivery])}
+        yield ball
+
+
+def mark_overs(balls):
+    for number, over in enumerate(cut_into_overs(balls, "new")):
+        counted = 0
+        for ball in over:
+            ball.number = f"{number}.{counted + 1}"
+            ball.shared = len({each.bowler for each in over}) > 1
+            counted += ball.by["new"]["counted"]
+            ball.by["new"]["sixtieths"] = 10 * ball.by["new"]["counted"]
+    for bowled in grouped(balls, lambda ball: ball.bowler).values():
+        for ball in cut_into_overs(bowled, "old")[-1]:
+            ball.tenth = ball.by["old"]["counted"]
+        for ball in bowled:
+            ball.by["old"]["sixtieths"] = (6 if ball.tenth else 10) * ball.by["old"]["counted"]
+
+
+def total(balls, scorer, figure):
+    return sum(ball.by[scorer][figure] for ball in balls)
+
+
+def reason_text(ball, reason):
+    """Returns None if the reason doesn't apply to the ball."""
+    if reason == "tenth":
+        return "was taken for a tenth of an over" if ball.tenth else None
+    if reason == "shared":
+        return "in an over that bowlers shared" if ball.shared else None
+    old, new = ball.by["old"][reason], ball.by["new"][reason]
+    if old == new:
+        return None
+    change = "now" if new else "no longer"
+    return {
+        "runs": f"batter's runs {old} -> {new}",
+        "conceded": f"runs conceded {old} -> {new}",
+        "faced": f"{change} a ball faced",
+        "counted": f"{change} advances the over",
+        "credited": f"{change} the bowler's wicket",
+        "maiden": f"{change} ends a maiden",
+    }[reason]
+
+
+def cause_lines(suspects):
+    """Takes pairs of a ball and the reasons that it might be listed for."""
+    for _, pairs in sorted(grouped(suspects, lambda pair: pair[0].line).items()):
+        ball = pairs[0][0]
+        texts = filter(None, (reason_text(ball, each) for _, reasons in pairs for each in reasons))
+        if text := "; ".join(texts):
+            wicket = f", {ball.out} {ball.dismissal}" if ball.dismissal else ""
+            yield (
+                f"    line {ball.line}, innings {ball.innings}, ball {ball.number}, "
+                f"{ball.bowler} to {ball.batter}, {ball.delivery} {ball.runs}{wicket}: {text}"
+            )
+
+
+def maiden_suspects(bowled):
+    suspects, since_in_step = [], []
+    if total(bowled, "old", "maiden") != total(bowled, "new", "maiden"):
+        for ball in bowled:
+            reasons = ["conceded"] * ball.is_in_maiden + ["counted", "shared", "maiden"]
+            since_in_step.append((ball, reasons))
+            if reason_text(ball, "maiden"):
+                suspects += since_in_step
+                since_in_step = []
+            if ball.by["old"]["ends_over"] and ball.by["new"]["ends_over"]:
+                since_in_step = []
+    return suspects
+
+
+def sides(balls):
+    """Returns the balls that each batter received and each bowler bowled, in the card's order."""
+    batters = {}
+    for ball in balls:
+        batters.setdefault(ball.batter, []).append(ball)
+        if ball.out:
+            batters.setdefault(ball.out, [])
+    return batters, grouped(balls, lambda ball: ball.bowler)
+
+
+def best_player(batters, bowlers, scorer):
+    points = {name: total(faced, scorer, "runs") for name, faced in batters.items()}
+    for name, bowled in bowlers.items():
+        points[name] = 10 * total(bowled, scorer, "maiden") + 20 * total(bowled, scorer, "credited")
+    return max(points, key=points.get)
+
+
+def innings_lines(name, balls, changes):
+    yield f"Innings {name}"
+    for scorer in ("old", "new"):
+        overs = "%d.%d" % divmod(total(balls, scorer, "counted"), 6)
+        team, runs, extras = (total(balls, scorer, figure) for figure in ("total", "runs", "extras"))
+        yield f"  {scorer.title()}: {team} in {overs} overs (batters {runs}, extras {extras})"
+
+    batters, bowlers = sides(balls)
+    for player, bowled in bowlers.items():
+        old, new = total(bowled, "old", "maiden"), total(bowled, "new", "maiden")
+        if old != new:
+            changes["Maidens"] += 1
+            yield f"  Maidens by {player}: {old} -> {new}"
+            yield from cause_lines(maiden_suspects(bowled))
+
+    old, new = best_player(batters, bowlers, "old"), best_player(batters, bowlers, "new")
+    if old != new:
+        changes["Best player"] += 1
+        yield f"  Best player: {old} -> {new}"
+        suspects = []
+        for player in (old, new):
+            suspects += [(ball, ["runs"]) for ball in batters.get(player, [])]
+            suspects += [(ball, ["credited"]) for ball in bowlers.get(player, [])]
+            suspects += maiden_suspects(bowlers.get(player, []))
+        yield from cause_lines(suspects)
+    yield ""
+
+
+def average_lines(balls, changes):
+    outs = Counter(ball.out for ball in balls)
+    for players, measures in zip(sides(balls), (BATTING, BOWLING)):
+        for player, own in players.items():
+            for title, amount, divisor, scale, reasons in measures:
+                values = []
+                for scorer in ("old", "new"):
+                    under = outs[player] if divisor == "outs" else total(own, scorer, divisor)
+                    over = 100 * scale * total(own, scorer, amount)
+                    values.append("%d.%02d" % divmod(over // under, 100) if under else "none")
+                if values[0] != values[1]:
+                    changes[title] += 1
+                    yield f"  {title} of {player}: {values[0]} -> {values[1]}"
+                    yield from cause_lines((ball, reasons) for ball in own)
+
+
+def report(deliveries, table):
+    """Returns the lines of the traces, and those of the summary."""
+    balls, changes, traces = list(read_balls(deliveries, table)), Counter(), []
+    all_innings = [(name, list(its)) for name, its in groupby(balls, lambda ball: ball.innings)]
+    for name, its_balls in all_innings:
+        mark_overs(its_balls)
+        traces += innings_lines(name, its_balls, changes)
+    if averages := list(average_lines(balls, changes)):
+        traces += ["All innings", *averages, ""]
+
+    noun = "delivery" if len(balls) == 1 else "deliveries"
+    summary = [f"Figures that changed in {len(all_innings)} innings, of {len(balls):,} {noun}"]
+    width = len(str(max(changes.values(), default=0)))
+    for title in ["Maidens", "Best player"] + [measure[0] for measure in BATTING + BOWLING]:
+        summary.append(f"  {title:<15}  {changes[title]:>{width}}")
+    return traces, summary
+
+
+def check(label, deliveries, table):
+    Path("deliveries.csv").write_text(deliveries)
+    Path("table.csv").write_text(table)
+    traces, summary = report(deliveries, table)
+    for options, expected in ([], traces + summary), (["--summary"], summary):
+        printed = run("compare", "deliveries.csv", "--table", "table.csv", *options).splitlines()
+        for printed_line, expected_line in zip(printed, expected):
+            assert printed_line == expected_line, f"{label}: {printed_line!r} should be {expected_line!r}"
+        assert len(printed) == len(expected), label
+    return "\n".join(traces)
+
+
+def any_table(rng):
+    rows = []
+    for kind in KINDS:
+        credited = rng.sample(DISMISSALS, rng.randrange(len(DISMISSALS)))
+        rows.append([
+            kind,
+            "yes" if kind != "fair" and rng.random() < 0.5 else "no",
+            rng.choice(["yes", "yes", "no"]),
+            rng.choice("000012"),
+            rng.choice(["batter", "extras"]),
+            rng.choice(["all", "penalty", "nothing"]),
+            " ".join(credited),
+            " ".join(how for how in DISMISSALS if how not in credited),
+        ])
+    rng.shuffle(rows)
+    return "\n".join([STANDARD.read_text().splitlines()[0], *map(",".join, rows)]) + "\n"
+
+
+def any_deliveries(rng):
+    """It's mostly dot balls, so that there are maidens, and the bowler can change at any time."""
+    lines = ["innings,bowler,batter,delivery,runs,dismissal,out"]
+    teams = [[f"{side}{number}" for number in range(11)] for side in "AB"]
+    for innings in rng.sample(range(100), rng.choice([1, 2, 12])):
+        batting, bowling = (list(team) for team in rng.sample(teams, 2))
+        bowler = bowling[0]
+        for _ in range(rng.randint(1, 60)):
+            if rng.random() < 0.06:
+                bowler = rng.choice(bowling[:3])
+            batter, other = rng.sample(batting[:2], 2)
+            kind = "fair" if rng.random() < 0.8 else rng.choice(KINDS)
+            runs = 0 if rng.random() < (0.9 if kind == "fair" else 0.5) else rng.choice([1, 2, 4, 255])
+            how = out = ""
+            if len(batting) > 2 and rng.random() < 0.04:
+                how = rng.choice(DISMISSALS)
+                out = rng.choice([batter, other]) if how == "run_out" else batter
+                batting.remove(out)
+            lines.append(f"no{innings},{bowler},{batter},{kind},{runs},{how},{out}")
+    return "\n".join(lines) + "\n"
+
+
+season = run("generate", "--table", STANDARD, "--seed", "5", "--innings", "200")
+seen = check("a made-up season", season, STANDARD.read_text())
+for seed in range(150):
+    rng = random.Random(seed)
+    seen += check(f"seed {seed}", any_deliveries(rng), any_table(rng))
+
+# The old scorer counts every ball as faced and every wicket as the bowler's, so those only go one way.
+for wording in [
+    "batter's runs", "runs conceded", "no longer a ball faced", "no longer the bowler's wicket",
+    "now advances", "no longer advances", "now ends", "no longer ends", "a tenth", "bowlers shared",
+]:
+    assert wording in seen, f"no trace said {wording!r}"
