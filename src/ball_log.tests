@@ -34,6 +34,17 @@ test "a delivery that couldn't have happened is refused" {
     == "Ann is already out, on line 3"
 }
 
+test "a non-striker can be run out or obstruct the field, and be out in no other way" {
+  how = each(Dismissal.all)
+  expect refusal("1,Zed,Ann,fair,0,{how.name},Ann") == "accepted"
+  expect refusal("1,Zed,Ann,fair,0,{how.name},Bob")
+    == if how is :run_out | :obstructing {
+      "accepted"
+    } else {
+      "only the batter on strike can be out {how.name}, on line 2"
+    }
+}
+
 test "an innings can't be resumed" {
   expect refusal("1,Zed,Ann,fair,0,,\n2,Ann,Zed,fair,0,,\n1,Zed,Ann,fair,0,,")
     == "innings 1 has already ended, on line 4"
@@ -44,4 +55,14 @@ test "runs and names are checked" {
   expect refusal("1,Zed,Ann,fair,{each(-1, 256)},,") == "runs: must be 0 to 255, on line 2"
   expect refusal("1,Zed,{each(" ", "A\x1bnn")},fair,0,,")
     == "batter: must be a name, with no control characters, on line 2"
+}
+
+test "no name that's printed can control a terminal" {
+  (column, row) = each(
+    ("innings", "\x1b1,Zed,Ann,fair,0,,"),
+    ("bowler", "1,Z\x1bed,Ann,fair,0,,"),
+    ("out", "1,Zed,Ann,fair,0,run_out,B\x1bob"),
+  )
+
+  expect refusal(row) == "{column}: must be a name, with no control characters, on line 2"
 }

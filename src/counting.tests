@@ -46,6 +46,7 @@ test "the order of the rows, and spaces around cells, don't matter" {
 
 test "a table that's incomplete or contradicts itself is refused" {
   expect refusal("") == "there's no delivery column"
+  expect refusal("\"delivery") == "a quote isn't closed, on line 1"
   expect refusal(standard_csv.replace("faced", "seen")) == "there's no faced column"
   expect refusal(standard_csv.lines()[..6].join("\n")) == "there's no row for leg_bye"
   expect refusal(standard_csv.replace("leg_bye", "bye")) == "bye already has a row, on line 7"

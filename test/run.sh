@@ -9,3 +9,13 @@ diff "$project/examples/short.figures.txt" figures.txt
 
 "$PROGRAM" compare "$project/examples/short.csv" --table "$table" > compare.txt
 diff "$project/examples/short.compare.txt" compare.txt
+
+# Output that couldn't be written is never taken for success.
+if [ -w /dev/full ]; then
+  for command in figures compare; do
+    status=0
+    "$PROGRAM" $command "$project/examples/short.csv" --table "$table" > /dev/full 2> error.txt || status=$?
+    [ "$status" -eq 3 ]
+    grep -q 'the output is incomplete' error.txt
+  done
+fi
