@@ -22,7 +22,8 @@ fn maiden_change(innings: Replay, player: Str, balls: [Ball]) -> MaidenChange? {
 // The reason is either a run in that over, or a ball that put the two scorers' overs out of step,
 // which can be any since they last ended an over together.
 fn maiden_causes(balls: [Ball]) -> List<Cause> {
-  // **No ball is blamed for a maiden that it had no part in.**
+  // **A ball is only blamed on the way to a maiden that changed, and for its runs only if its own
+  // over is a maiden for one of the scorers.**
   claim every cause in result {
     any at in 0..balls.size { is_fair_blame(cause, balls, at) }
   }
@@ -45,10 +46,7 @@ fn maiden_causes(balls: [Ball]) -> List<Cause> {
 
     var candidates: List<Reason> = [:counted, :shared_over, :maiden]
     if is_in_old_maiden or new_maiden_over == ball.over() { candidates.insert(0, :conceded) }
-    if Cause.of(ball, candidates) is some(cause) {
-      prove is_fair_blame(cause, balls, at)
-      causes.push(cause)
-    }
+    if Cause.of(ball, candidates) is some(cause) { causes.push(cause) }
   }
 
   causes.reversed()

@@ -124,6 +124,12 @@ pub fn score(deliveries: [Delivery], counts: Table) -> Card {
   for at, ball in deliveries {
     invariant card.balls == balls_in(deliveries[..at], counts)
 
+    // The prover can find this by itself, but only by a long search.
+    invariant every player: Text {
+      card.bowling(player).conceded
+        == deliveries[..at].sum(each => charge_due(player, each, counts.rule(each.kind)))
+    }
+
     // The maidens so far are right, and `over` knows who can still have the next.
     invariant every player: Text {
       card.bowling(player).maidens == maidens_due(player, deliveries[..at], counts)

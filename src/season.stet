@@ -9,6 +9,10 @@ pub type Season {
 
 pub fn Season.new() -> Season {
   claim result.batters.is_empty() and result.bowlers.is_empty()
+  claim every player: Text {
+    result.batting(player) == Batting { runs: 0, balls: 0, outs: 0 }
+      and result.bowling(player) == Bowling { balls: 0, conceded: 0, wickets: 0, maidens: 0 }
+  }
 
   Season {}
 }
