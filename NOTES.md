@@ -11,14 +11,14 @@
 3. A bowler is credited with a dismissal only when the supplied table says so.
 4. Runs go to, and count against, the player that the table says, and nobody else.
 5. 4.3 overs is 27 balls, in every sum and every average.
-6. Every figure that changed is listed with the balls that changed it, and those balls explain all of the change. No ball is blamed for a figure that it had no part in.
+6. Every figure that changed is listed with the balls that changed it, and those balls explain all of the change. A ball is listed only for something that the two scorers count differently, in a figure of the player concerned.
 
 ## Other rules
 - An over is six balls that count. A maiden is a whole over by one bowler who concedes nothing in it, so byes don't spoil one, and an over that bowlers share is nobody's.
 - A tie for the award goes to a batter before a bowler, and then to whoever appeared first.
 - Averages cover all the innings in a file, and are cut to two places and not rounded. One with nothing to divide by is `-` in the figures, and `none` in a comparison.
 - The averages that are compared are the batting average, strike rate, bowling average and economy rate. One is listed only if its two places change.
-- Maidens are listed only if a bowler's count for an innings changes. The balls given are each that ends a maiden for only one scorer, and those before it, back to where both scorers last ended that bowler's over together, that only one counts or that are in a shared over. A ball is blamed for its runs only if its own over is a maiden for one of the scorers.
+- Maidens are listed only if a bowler's count for an innings changes. The balls given are each that ends a maiden for only one scorer, and those before it, back to where both scorers last ended that bowler's over together, that only one counts or that are in a shared over. All of those are given, even if fewer would have been enough to change the maiden. A ball is blamed for its runs only if its own over is a maiden for one of the scorers.
 - An award that changes is listed with the balls that changed the old winner's points or the new one's.
 - A ball is named as in a commentary, so the first over runs from 0.1 to 0.6. One that's bowled again shares its number with the next, and the line number tells them apart. For made-up innings, that's the line in what `generate` prints.
 - The old scorecard never reads the table, so it always gives one run for a wide or a no-ball. Both scorers get the same deliveries, and made-up overs end when the table says.

@@ -49,15 +49,29 @@ They're CSV too, like examples/short.csv, in the order that they were bowled. Th
 ## What's proved
 For the new scorecard of an innings, with any table and any deliveries:
 - Batters' runs plus extras equal the team's total, which is all the runs and penalties.
-- A delivery that must be bowled again adds no ball to the team's overs or the bowler's, and every other adds one.
+- A delivery that must be bowled again adds no ball to the team's overs or the bowler's, and every other adds one. An over ends on its sixth ball that counts, and on no other.
 - A bowler is credited with exactly the dismissals that the table gives the bowler.
-- Each batter's runs, and the runs that each bowler concedes, are exactly those that the table gives them.
-- Nobody has more points than the best player.
+- Each batter's runs and balls faced, and the runs that each bowler concedes, are exactly those that the table gives them. The outs are those that the deliveries name.
+- A bowler's maidens are exactly the finished overs that they bowled alone and conceded nothing in. Nobody has more maidens than overs.
+- Nobody has more points than the best player. A tie goes to the first of them on the card, with batters before bowlers. That the card is in order of appearance is only tested.
 
-Across innings, a bowler's overs are added as balls, and an economy rate takes each ball as a sixth of an over.
+For the table:
+- A delivery is scored by the row that names its kind.
+- A row that's accepted is taken as its cells say, and a dismissal is the bowler's only if it's in `bowler_wickets`. Splitting the file into rows and cells, and collecting the rows, is only tested. That there's one row for each kind is checked whenever a table is read.
+
+Across innings:
+- A season starts from nothing, and adding an innings adds exactly each player's runs, balls faced, outs, balls bowled, runs conceded, wickets and maidens. That the commands add each innings once is only tested.
+- All four new averages are the true ratio cut to two places, and are missing only when there's nothing to divide by. An economy rate takes each ball as a sixth of an over, and 27 balls are written as 4.3.
+
+For the traces, there are just two things:
+- What the new scorer records for each ball (its runs, whether it counts, whether it ends a maiden, and so on) is what the table says.
+- Among a bowler's balls, one is blamed for a change in maidens only if the scorers disagree about a maiden there or later, before they next end an over together. It's blamed for its runs only if its own over is a maiden for one of them. This rules out wrong blame, and doesn't show that anything is listed. Lining up the two scorers' balls is only tested.
+
+The proofs are about calls that return, so they don't rule out a crash, such as running out of memory.
 
 ## What's only tested
-- Reading both files, finding a delivery's row in the table, generating innings, and all printing. A separate scorer checks every line that `figures` prints for 2,000 innings.
-- Maidens, balls faced, outs, ties for the award, and the other totals and averages.
-- The traces. On random tables and innings, each changed figure is listed, and the old figure corrected by just the listed balls gives the new one.
+- Reading the deliveries, and which files are refused.
+- All printing. A separate scorer checks every line that `figures` prints for 2,000 innings. Another checks every line that `compare` prints, for 200 made-up innings and for 150 random tables and files.
+- The rest of the traces. On random tables and innings, each changed figure is listed, the old figure corrected by just the listed balls gives the new one, and each listed ball made a difference to a figure of that player's or is in a shared over.
+- Made-up innings. On random tables, they could have happened, they stop on the ball that ends them, the bowler changes with each over, and the batters change ends.
 - The C scorecard, which runs in a sandbox. Its tests pin down its faults.
