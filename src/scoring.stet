@@ -126,6 +126,13 @@ pub fn score(deliveries: [Delivery], counts: Table) -> Card {
 
     // The prover can find this by itself, but only by a long search.
     invariant every player: Text {
+      card.bowling(player).balls == deliveries[..at].count(
+        each => each.bowler == player and not counts.rule(each.kind).is_bowled_again
+      )
+    }
+
+    // Likewise.
+    invariant every player: Text {
       card.bowling(player).conceded
         == deliveries[..at].sum(each => charge_due(player, each, counts.rule(each.kind)))
     }
