@@ -47,6 +47,12 @@ test "a maiden made from parts of two overs is traced to those parts" {
     == ["Zed 1 to 0: 2 shared_over, 12 maiden"]
 }
 
+test "shared overs aren't blamed once the bowler's parts of them make a whole over" {
+  shared_over = single + single + single + dots(2, "Yan") + ["Yan,Ann,fair,1,,"]
+  expect maidens(shared_over + shared_over + bye + dots(5))
+    == ["Zed 0 to 1: 14 conceded, 19 maiden"]
+}
+
 test "a maiden that only ends on another ball isn't a change" {
   expect maidens(wide + dots(12)).is_empty()
 }
