@@ -6,7 +6,7 @@ import ./counting { Rule }
 import ./delivery { Dismissal, Kind, Wicket }
 import ./figures { Batting, Bowling }
 import ./old_scorecard { Figures, OldScorecard }
-import ./samples { any_table, outline }
+import ./samples { any_table, outline, standard_table }
 import ./scoring { score }
 import ./season
 
@@ -231,6 +231,34 @@ test "a change in maidens lists the balls that had a part in it, and no others" 
       bowled = replay.balls.filter(ball => ball.delivery.bowler == change.player)
       expect outline(change.causes) == model_maiden_causes(bowled)
     }
+  }
+}
+
+// Overs that leave nothing over for either scorer, and hold no maiden. The bowlers share them in
+// any way, and each bowls a multiple of six fair balls and of six wides.
+fn any_settled_overs(edit rng: random.Rng) -> List<Delivery> {
+  single = Delivery { line: -1, bowler: "Wu", batter: "Ann", kind: :fair, runs: 1 }
+  var deliveries = List<Delivery>()
+  for bowler in ["Zed", "Yan", "Xi"] {
+    for kind in [Kind.fair, Kind.wide] {
+      deliveries.grow_by(6 * rng.below(3), Delivery { ..single, bowler, kind })
+    }
+  }
+
+  rng.shuffle(edit deliveries)
+  deliveries + List.filled(6, single)  // This over takes in any wides at the end.
+}
+
+fn maiden_traces(deliveries: [Delivery]) -> Map<Text, List<Text>> {
+  replay = Replay.of(Innings { name: "1", deliveries }, standard_table())
+  Map.of(maiden_changes(replay), change => (change.player, outline(change.causes)))
+}
+
+test "earlier overs that are settled make no difference to a maiden's trace" (seed: Int) {
+  var rng = random.new(seed)
+  for _ in 0..5 {
+    deliveries = any_innings(edit rng, "1").deliveries
+    expect maiden_traces(any_settled_overs(edit rng) + deliveries) == maiden_traces(deliveries)
   }
 }
 

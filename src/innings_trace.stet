@@ -61,11 +61,12 @@ spec fn is_fair_blame(cause: Cause, balls: [Ball], at: Int) -> Bool {
       or is_new_maiden(balls, balls[at].balls_before / 6))
 }
 
-// The scorers disagree about a maiden here or later, before they next end an over together.
+// The scorers disagree about a maiden here or later, before they next start an over together.
 spec fn leads_to_changed_maiden(balls: [Ball], at: Int) -> Bool {
   at >= 0 and any end in at..balls.size {
     balls[end].before.ends_maiden != balls[end].after.ends_maiden and every between in at..end {
-      not (balls[between].before.ends_over and balls[between].after.ends_over)
+      not balls[between].before.ends_over
+        or balls[between].balls_before / 6 == balls[between + 1].balls_before / 6
     }
   }
 }
