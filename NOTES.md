@@ -18,7 +18,7 @@
 - A tie for the award goes to a batter before a bowler, and then to whoever appeared first.
 - Averages cover all the innings in a file, and are cut to two places and not rounded. One with nothing to divide by is `-` in the figures, and `none` in a comparison.
 - The averages that are compared are the batting average, strike rate, bowling average and economy rate. One is listed only if its two places change.
-- Maidens are listed only if a bowler's count for an innings changes. The balls given are each that ends a maiden for only one scorer, and those before it, back to where both scorers last ended that bowler's over together, that only one counts or that are in a shared over. All of those are given, even if fewer would have been enough to change the maiden. A ball is blamed for its runs only if its own over is a maiden for one of the scorers.
+- Maidens are listed only if a bowler's count for an innings changes. The balls given are each that ends a maiden for only one scorer, and those before it, back to where both scorers last started an over of that bowler's on the same ball, that only one counts or that are in a shared over. All of those are given, even if fewer would have been enough to change the maiden. A ball is blamed for its runs only if its own over is a maiden for one of the scorers.
 - An award that changes is listed with the balls that changed the old winner's points or the new one's.
 - A ball is named as in a commentary, so the first over runs from 0.1 to 0.6. One that's bowled again shares its number with the next, and the line number tells them apart. For made-up innings, that's the line in what `generate` prints.
 - The old scorecard never reads the table, so it always gives one run for a wide or a no-ball. Both scorers get the same deliveries, and made-up overs end when the table says.

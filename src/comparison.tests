@@ -203,7 +203,8 @@ fn model_maiden_causes(balls: [Ball]) -> List<Text> {
   }
 
   var listed = List<Text>()
-  for spell in cut_after(balls, ball => ball.before.ends_over and ball.after.ends_over) {
+  last_balls = balls.chunks_by(ball => ball.balls_before / 6).map(over => over[over.size - 1])
+  for spell in cut_after(balls, ball => ball.before.ends_over and last_balls.has(ball)) {
     last =
       spell.find_last_where(ball => ball.before.ends_maiden != ball.after.ends_maiden) else continue
     for ball in spell[..last + 1] {

@@ -20,7 +20,7 @@ fn maiden_change(innings: Replay, player: Str, balls: [Ball]) -> MaidenChange? {
 
 // Works back through one bowler's balls, from each that ends a maiden for only one of the scorers.
 // The reason is either a run in that over, or a ball that put the two scorers' overs out of step,
-// which can be any since they last ended an over together.
+// which can be any since they last started an over together.
 fn maiden_causes(balls: [Ball]) -> List<Cause> {
   // **A ball is only blamed on the way to a maiden that changed, and for its runs only if its own
   // over is a maiden for one of the scorers.**
@@ -38,7 +38,9 @@ fn maiden_causes(balls: [Ball]) -> List<Cause> {
       any blamed in 0..balls.size { is_fair_blame(cause, balls, blamed) }
     }
 
-    if ball.before.ends_over and ball.after.ends_over { is_tracing = false }
+    // The bowler's part of a new over can end before its sixth ball, if someone takes over.
+    is_last_in_new_over = balls.get(at + 1)?.over() != ball.over()
+    if ball.before.ends_over and is_last_in_new_over { is_tracing = false }
     if ball.before.ends_over { is_in_old_maiden = ball.before.ends_maiden }
     if ball.after.ends_maiden { new_maiden_over = ball.over() }
     if applies(:maiden, ball) { is_tracing = true }

@@ -98,6 +98,7 @@ def mark_overs(balls):
     for number, over in enumerate(cut_into_overs(balls, "new")):
         counted = 0
         for ball in over:
+            ball.over = number
             ball.number = f"{number}.{counted + 1}"
             ball.shared = len({each.bowler for each in over}) > 1
             counted += ball.by["new"]["counted"]
@@ -149,13 +150,14 @@ def cause_lines(suspects):
 def maiden_suspects(bowled):
     suspects, since_in_step = [], []
     if total(bowled, "old", "maiden") != total(bowled, "new", "maiden"):
+        last_in_over = {ball.over: ball for ball in bowled}
         for ball in bowled:
             reasons = ["conceded"] * ball.is_in_maiden + ["counted", "shared", "maiden"]
             since_in_step.append((ball, reasons))
             if reason_text(ball, "maiden"):
                 suspects += since_in_step
                 since_in_step = []
-            if ball.by["old"]["ends_over"] and ball.by["new"]["ends_over"]:
+            if ball.by["old"]["ends_over"] and ball is last_in_over[ball.over]:
                 since_in_step = []
     return suspects
 
