@@ -16,6 +16,12 @@ test "rows are grouped into innings, and keep their line numbers" {
   expect second.deliveries[0].wicket == Wicket { how: :lbw, player: "Zed" }
 }
 
+test "spaces around a cell don't matter, even in the heading or outside quotes" {
+  text = "{log_header}1,Zed,\"Smith\",fair,1,,\n\"semi\",Zed,Ann,wide,0,run_out,\"Smith\"\n"
+  spaced = text.replace(",", each(", ", " ,", "\t,\t")).replace("\n", each("\n", " \n"))
+  expect parse(spaced, standard_table()) == parse(text, standard_table())
+}
+
 test "a file may have no deliveries" { expect parse(log_header, standard_table()).is_empty() }
 
 test "a delivery that couldn't have happened is refused" {

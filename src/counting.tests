@@ -39,9 +39,8 @@ test "each kind of delivery gets its own row, wherever that is in the file" {
 }
 
 test "the order of the rows, and spaces around cells, don't matter" {
-  lines = standard_csv.lines()
-  rows = lines[1..].reversed().join("\r\n").replace(",", " , ")
-  expect Table.parse("{lines[0]}\r\n{rows}") == standard_table()
+  lines = standard_csv.replace(",", " , ").lines()
+  expect Table.parse("{lines[0]}\r\n{lines[1..].reversed().join("\r\n")}") == standard_table()
 }
 
 test "a table that's incomplete or contradicts itself is refused" {
