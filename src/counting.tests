@@ -47,6 +47,9 @@ test "a table that's incomplete or contradicts itself is refused" {
   expect refusal("") == "there's no delivery column"
   expect refusal("\"delivery") == "a quote isn't closed, on line 1"
   expect refusal(standard_csv.replace("faced", "seen")) == "there's no faced column"
+  expect refusal(standard_csv.replace("faced", " penalty"))
+    == "two columns have the same name, on line 1"
+
   expect refusal(standard_csv.lines()[..6].join("\n")) == "there's no row for leg_bye"
   expect refusal(standard_csv.replace("leg_bye", "bye")) == "bye already has a row, on line 7"
   expect refusal(standard_csv.replace("lbw", "LBW")) == "LBW isn't a dismissal, on line 2"

@@ -8,9 +8,11 @@ pub fn bad_line(line: Int, message: Str) -> BadInput {
   BadInput { message: "{message}, on line {line}" }
 }
 
-// Passes each row to `handle`, with its line number.
+// Passes each row to `handle`, with its line number. Spaces around a cell are ignored.
 pub fn each_row<T: csv.Csv + Owned>(text: Str, handle: fn(Int, T) fails BadInput) {
-  var reader = csv.named_reader(text, ',') catch e { fail BadInput { message: "{e}" } }
+  strict = csv.repair(text, ',', csv.Leniency { trim_around_quotes: true })
+  var reader = csv.named_reader(strict, ',') catch e { fail BadInput { message: "{e}" } }
+  reader.rename_columns(name => name.trim()) catch e { fail BadInput { message: "{e}" } }
   for column in csv.column_names<T>() {
     if not reader.names.has(column) { fail BadInput { message: "there's no {column} column" } }
   }
