@@ -63,6 +63,21 @@ test "runs and names are checked" {
     == "batter: must be a name, with no control characters, on line 2"
 }
 
+test "a player is one player, even if their name is spelled with other code points" {
+  again = each("José Li\u{a0}", "José\u{a0}Li", "Jose\u{301} Li", "José\u{200b} Li")
+  expect refusal("1,Zed,José Li,fair,0,lbw,\n1,Zed,{again},fair,4,,")
+    == "José Li is already out, on line 3"
+}
+
+test "a cell that only looks empty names nobody" {
+  blank = each("\u{a0}", "\u{200b}")
+  expect refusal("1,Zed,{blank},fair,0,,")
+    == "batter: must be a name, with no control characters, on line 2"
+
+  season = parse("{log_header}1,Zed,Ann,fair,0,run_out,{blank}", standard_table())
+  expect season[0].deliveries[0].wicket == Wicket { how: :run_out, player: "Ann" }
+}
+
 test "no name that's printed can control a terminal" {
   (column, row) = each(
     ("innings", "\x1b1,Zed,Ann,fair,0,,"),
