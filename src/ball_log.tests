@@ -1,3 +1,6 @@
+import random
+import unicode
+import ./generator
 import ./samples { log_header, standard_table }
 
 fn refusal(rows: Str) -> Text {
@@ -67,6 +70,46 @@ test "a player is one player, even if their name is spelled with other code poin
   again = each("José Li\u{a0}", "José\u{a0}Li", "Jose\u{301} Li", "José\u{200b} Li")
   expect refusal("1,Zed,José Li,fair,0,lbw,\n1,Zed,{again},fair,4,,")
     == "José Li is already out, on line 3"
+}
+
+const spaces: [Str] = [" ", "\u{a0}", "\u{2009}", "\u{3000}"]
+const invisibles: [Str] = ["\u{ad}", "\u{200b}", "\u{200d}", "\u{2060}", "\u{feff}"]
+
+// Writes a cell in any way that a reader couldn't tell from the first.
+fn respell(edit rng: random.Rng, cell: Str) -> Text {
+  spelling = if rng.chance(0.5) { unicode.nfd(cell) } else { unicode.nfc(cell) }
+  var text = ""
+  for char in " {spelling} ".chars {
+    if char == ' ' { text.add(spaces[rng.below(spaces.size)]) } else { text.push_char(char) }
+    if rng.chance(0.2) { text.add(invisibles[rng.below(invisibles.size)]) }
+  }
+
+  text
+}
+
+test "a file reads the same, however its names are spelled after the first time" (seed: Int) {
+  var rng = random.new(seed), seen = Set<Text>()
+  var plain: Text = log_header, respelled: Text = log_header
+  made_up = to_csv(generator.generate(standard_table(), seed, 2, 5))
+  for row in csv.rows(made_up, ',')[1..] {
+    for column, original in row {
+      is_name = column is 0 | 1 | 2 | 6
+      cell = if is_name and not original.is_empty() { "Zoë {original}" } else { original }
+      is_known = is_name and not seen.add(cell)
+      end = if column == 6 { "\n" } else { "," }
+      plain.add(cell + end)
+      respelled.add((if is_known { respell(edit rng, cell) } else { cell }) + end)
+    }
+  }
+
+  expect parse(respelled, standard_table()) == parse(plain, standard_table())
+}
+
+test "names that look different are different players, and each is kept as it's written" {
+  written = ["Jose Li", "José Li", "josé li", "JoséLi", "Zoe\u{308}", "ප්\u{200d}රසාද්"]
+  rows = written.map(name => "1,Zed,{name},fair,0,lbw,\n").join("")
+  expect parse(log_header + rows, standard_table())[0].deliveries.map(ball => ball.batter)
+    == written.map(name => "{name}")
 }
 
 test "a cell that only looks empty names nobody" {
