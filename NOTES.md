@@ -22,7 +22,8 @@
 - An award that changes is listed with the balls that changed the old winner's points or the new one's.
 - A ball is named as in a commentary, so the first over runs from 0.1 to 0.6. One that's bowled again shares its number with the next, and the line number tells them apart. For made-up innings, that's the line in what `generate` prints.
 - The old scorecard never reads the table, so it always gives one run for a wide or a no-ball. Both scorers get the same deliveries, and made-up overs end when the table says.
-- A name is one player throughout a file, and its case matters. Spaces around a cell are ignored. A name can't be empty or have control characters.
+- Spaces and tabs around a cell are ignored, in the heading too.
+- A name is one player or innings throughout a file, and its case and accents matter. Spellings that differ only in the kind or number of spaces, in invisible characters or in how an accent was typed are one name, which is printed as it was first written. A name can't look empty or have control characters, and an `out` that looks empty is empty.
 - Nothing is printed for a file with a mistake in it. These are mistakes: a dismissal that the table doesn't list for that delivery, a non-striker who's out other than by `run_out` or `obstructing`, a batter who plays on after being out, a player on both sides of one innings, and an innings that resumes after another has begun.
 - A file may have any number of players, wickets and overs in an innings. A batter who neither received a delivery nor was out isn't on the card.
 - A table is refused if it has a missing or repeated row, lists a dismissal in both columns of a row, or has every delivery bowled again.

@@ -3,6 +3,7 @@ import csv
 import ./counting { Table }
 import ./delivery { Delivery, Dismissal, Innings, Kind, Runs, Wicket }
 import ./input { bad_line, each_row }
+import ./names { Names, looks_empty }
 
 data Row {
   innings: Text,
@@ -11,7 +12,7 @@ data Row {
   delivery: Kind,
   runs: Runs,
   dismissal: Dismissal?,
-  out: Text?,  // the batter, if it's left empty
+  out: Text,  // the batter, if it's left empty
 }
 
 Row is csv.Csv
@@ -39,20 +40,17 @@ pub fn to_csv(season: [Innings]) -> Text {
 }
 
 pub fn parse(text: Str, counts: Table) -> List<Innings> {
-  var season = List<Innings>(), names = Set<Text>(), roles = Roles {}
+  var season = List<Innings>(), names = Names.new(), started = Set<Text>(), roles = Roles {}
   each_row<Row>(text, (line, row) => {
-    if season.is_empty() or season[season.size - 1].name != row.innings {
-      check_name(line, "innings", row.innings)
-      if names.has(row.innings) {
-        fail bad_line(line, "innings {row.innings} has already ended")
-      }
-
-      names.add(row.innings)
-      season.push(Innings { name: row.innings, deliveries: [] })
+    name = names.read(line, "innings", row.innings)
+    if season.is_empty() or season[season.size - 1].name != name {
+      if started.has(name) { fail bad_line(line, "innings {name} has already ended") }
+      started.add(name)
+      season.push(Innings { name, deliveries: [] })
       roles = Roles {}
     }
 
-    delivery = parse_delivery(line, row, counts)
+    delivery = parse_delivery(edit names, line, row, counts)
     roles.admit(delivery)
     season[season.size - 1].deliveries.push(delivery)
   })
@@ -60,23 +58,17 @@ pub fn parse(text: Str, counts: Table) -> List<Innings> {
   season
 }
 
-fn parse_delivery(line: Int, row: Row, counts: Table) -> Delivery {
-  check_name(line, "bowler", row.bowler)
-  check_name(line, "batter", row.batter)
-  wicket = parse_wicket(line, row, counts)
-  Delivery {
-    line,
-    bowler: row.bowler,
-    batter: row.batter,
-    kind: row.delivery,
-    runs: row.runs,
-    wicket,
-  }
+fn parse_delivery(edit names: Names, line: Int, row: Row, counts: Table) -> Delivery {
+  bowler = names.read(line, "bowler", row.bowler)
+  batter = names.read(line, "batter", row.batter)
+  out = if looks_empty(row.out) { none } else { names.read(line, "out", row.out) }
+  wicket = parse_wicket(line, row, batter, out, counts)
+  Delivery { line, bowler, batter, kind: row.delivery, runs: row.runs, wicket }
 }
 
-fn parse_wicket(line: Int, row: Row, counts: Table) -> Wicket? {
+fn parse_wicket(line: Int, row: Row, batter: Text, out: Text?, counts: Table) -> Wicket? {
   how = row.dismissal else {
-    if row.out is not none {
+    if out is not none {
       fail bad_line(line, "a player is out, but there's no dismissal")
     }
 
@@ -87,20 +79,12 @@ fn parse_wicket(line: Int, row: Row, counts: Table) -> Wicket? {
     fail bad_line(line, "the table doesn't allow {how.name} for {row.delivery.name}")
   }
 
-  player = row.out else row.batter
-  check_name(line, "out", player)
-  if player != row.batter and not how.can_be_non_striker {
+  player = out else batter
+  if player != batter and not how.can_be_non_striker {
     fail bad_line(line, "only the batter on strike can be out {how.name}")
   }
 
   Wicket { how, player }
-}
-
-// Names are printed in reports, so they mustn't be able to break a line or control a terminal.
-fn check_name(line: Int, column: Str, name: Str) {
-  if name.is_empty() or name.chars.any(char => char.is_unsafe_to_print()) {
-    fail bad_line(line, "{column}: must be a name, with no control characters")
-  }
 }
 
 // What each player has done so far in one innings.

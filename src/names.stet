@@ -1,0 +1,36 @@
+// The names of a file's players and innings. Spellings that differ only in their spaces, in
+// invisible characters or in how an accent was typed are one name.
+import unicode
+import ./input { bad_line }
+
+// Each spelling that's been met, and its plain form, leads to the name as it was first written.
+pub type Names { by_spelling: Map<Text, Text> }
+
+pub fn Names.new() -> Names { Names { by_spelling: Map() } }
+
+pub fn Names.read(edit self, line: Int, column: Str, cell: Str) -> Text {
+  if @by_spelling.get(cell) is some(name) { return name }
+
+  // Names are printed in reports, so they mustn't be able to break a line or control a terminal.
+  if looks_empty(cell) or cell.chars.any(char => char.is_unsafe_to_print()) {
+    fail bad_line(line, "{column}: must be a name, with no control characters")
+  }
+
+  name = @by_spelling.get_or_insert(plain_form(cell), unicode.trim(cell))
+  @by_spelling[cell] = name
+  name
+}
+
+pub fn looks_empty(cell: Str) -> Bool {
+  cell.chars.all(char => char.is_space() or unicode.is_default_ignorable(char))
+}
+
+// This is only for comparing. Some scripts need their invisible joiners to be printed properly.
+fn plain_form(spelling: Str) -> Text {
+  var visible = ""
+  for char in spelling.chars {
+    if not unicode.is_default_ignorable(char) { visible.push_char(char) }
+  }
+
+  unicode.nfc(unicode.words(visible).join(" "))
+}
