@@ -65,7 +65,7 @@ Across innings:
 
 For the traces, there are just two things:
 - What the new scorer records for each ball (its runs, whether it counts, whether it ends a maiden, and so on) is what the table says.
-- Among a bowler's balls, one is blamed for a change in maidens only if the scorers disagree about a maiden there or later, before they next start an over on the same ball. It's blamed for its runs only if its own over is a maiden for one of them. This rules out wrong blame, and doesn't show that anything is listed. Lining up the two scorers' balls is only tested.
+- Among a bowler's balls, one is blamed for a change in maidens only if the scorers disagree about a maiden there or later, before they next start an over on the same ball. It's blamed for its runs only if its own over is a maiden for one of them. It's always given a reason, and only reasons that the program finds to be true of it. This doesn't show that a listed ball was needed for the change, or that anything is listed. Finding the reasons, and lining up the two scorers' balls, are only tested.
 
 The proofs are about calls that return, so they don't rule out a crash, such as running out of memory.
 

@@ -22,8 +22,8 @@ fn maiden_change(innings: Replay, player: Str, balls: [Ball]) -> MaidenChange? {
 // The reason is either a run in that over, or a ball that put the two scorers' overs out of step,
 // which can be any since they last started an over together.
 fn maiden_causes(balls: [Ball]) -> List<Cause> {
-  // **A ball is only blamed on the way to a maiden that changed, and for its runs only if its own
-  // over is a maiden for one of the scorers.**
+  // **A ball is only blamed for what's true of it, on the way to a maiden that changed, and for
+  // its runs only if its own over is a maiden for one of the scorers.**
   claim every cause in result {
     any at in 0..balls.size { is_fair_blame(cause, balls, at) }
   }
@@ -57,6 +57,8 @@ fn maiden_causes(balls: [Ball]) -> List<Cause> {
 spec fn is_fair_blame(cause: Cause, balls: [Ball], at: Int) -> Bool {
   0 <= at < balls.size
     and cause.ball == balls[at]
+    and not cause.reasons.is_empty()
+    and (every reason in cause.reasons { applies(reason, balls[at]) })
     and leads_to_changed_maiden(balls, at)
     and (not cause.reasons.has(:conceded)
       or is_part_of_old_maiden(balls, at)
