@@ -89,8 +89,8 @@ spec fn is_new_maiden(balls: [Ball], over: Int) -> Bool {
 // Both scorers award the same points and break ties alike. So the award only moves if the old
 // winner's points or the new winner's have changed.
 pub fn award_change(innings: Replay) -> AwardChange? {
-  before = try innings.before.best_player
-  after = (try best_player(innings.after)).player
+  before = innings.before.best_player else panic("an innings has a delivery")
+  after = best_player(innings.after)?.player else panic("an innings has a delivery")
   if before == after { return none }
 
   var causes = points_causes(innings, before) + points_causes(innings, after)
