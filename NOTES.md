@@ -4,6 +4,10 @@
 - **Is this the table that the owner has in mind?** The spec supplies none and gives no format. It's taken to be a CSV file that the user names, with a row for each kind of delivery.
 - **How does the game choose its best player?** The spec doesn't say. There's one award for each innings, by points: 1 for a run, 10 for a maiden and 20 for a wicket. The old and the new figures use the same points, so an award changes only if the figures do.
 - **Should "replaces the figures" change a file of the game's?** No such file is described, so the new figures are printed, and nothing is overwritten.
+- **Has a maiden changed if the bowler's count hasn't?** It's taken not to have, so nothing is listed when a bowler loses a false maiden and gains a true one in the same innings. That happens about once in 1,000 made-up innings. The alternative is to list maidens over by over, which would also list those that only end on another ball, about 60 in 1,000 innings.
+- **Should a maiden's trace give only the balls that were needed?** It gives every wide that had the overs out of step. In about one changed count in 13, in made-up innings, correcting the byes alone would have given the new count. The alternative is a smallest set of balls, but there's often more than one.
+- **Should a file be held to more of the laws of cricket?** Only the mistakes under Other rules are refused. Runs on a ball that was `caught` or `bowled` are scored as written. Any name in `out` is taken for the non-striker, so a misspelling there makes a new batter. A bye may have no runs, as a made-up one does when a wicket falls. The alternative is to refuse these, though the game may record them.
+- **Does the game record anything that isn't a delivery?** There's no way to write penalty runs, a retirement, a timed-out batter, or a non-striker run out before the ball is bowled. Each would need a new kind of row in both files.
 
 ## Rules that must always hold
 1. Batters' runs plus extras always equal the team's total.

@@ -25,7 +25,9 @@ Building needs a C compiler. Keep the folder cricket.foreign beside the program.
       line 4, innings 1, ball 0.3, Zara to Ann, leg_bye 1: runs conceded 1 -> 0
       line 7, innings 1, ball 0.6, Zara to Bob, fair 0: now ends a maiden
 
-The exit code is 1 for a bad input file, 2 for a bad command line and 3 if the output couldn't be written. The deliveries are held in memory: comparing 2.4 million takes about 6 seconds and 800 MB.
+The exit code is 1 for a bad input file, 2 for a bad command line or a missing cricket.foreign, and 3 if the output couldn't be written. A closed pipe, as with `| head`, ends it quietly with 141.
+
+The deliveries are held in memory, even when they're made up. Comparing 2.4 million in 20-over innings takes about 4 seconds and 800 MB. The same number in one innings takes about three times as much of each.
 
 ## The table
 It's CSV, like tables/standard.csv, with one row for each of `fair`, `wide`, `no_ball`, `no_ball_bye`, `bye` and `leg_bye`.
@@ -53,7 +55,7 @@ For the new scorecard of an innings, with any table and any deliveries:
 - A bowler is credited with exactly the dismissals that the table gives the bowler.
 - Each batter's runs and balls faced, and the runs that each bowler concedes, are exactly those that the table gives them. The outs are those that the deliveries name.
 - A bowler's maidens are exactly the finished overs that they bowled alone and conceded nothing in. Nobody has more maidens than overs.
-- Nobody has more points than the best player. A tie goes to the first of them on the card, with batters before bowlers. That the card is in order of appearance is only tested.
+- No batter or bowler has more points than the best player. A tie goes to the first of them on the card, with batters before bowlers. Who is on the card, in what order, and that nobody is on both sides, are only tested.
 
 For the table:
 - A delivery is scored by the row that names its kind.
@@ -70,8 +72,8 @@ For the traces, there are just two things:
 The proofs are about calls that return, so they don't rule out a crash, such as running out of memory.
 
 ## What's only tested
-- Reading the deliveries, and which files are refused.
+- Reading the deliveries, which spellings are the same name, and which files are refused.
 - All printing. A separate scorer checks every line that `figures` prints for 2,000 innings. Another checks every line that `compare` prints, for 200 made-up innings and for 150 random tables and files.
-- The rest of the traces. On random tables and innings, each changed figure is listed, the old figure corrected by just the listed balls gives the new one, and each listed ball made a difference to a figure of that player's or is in a shared over.
+- The rest of the traces. On random tables and innings, each changed figure is listed, the old figure corrected by just the listed balls gives the new one, and each listed ball made a difference to a figure of that player's or is in a shared over. Earlier overs that both scorers have finished with make no difference to a maiden's trace.
 - Made-up innings. On random tables, they could have happened, they stop on the ball that ends them, the bowler changes with each over, and the batters change ends.
 - The C scorecard, which runs in a sandbox. Its tests pin down its faults.
