@@ -1,5 +1,5 @@
-// The names of a file's players and innings. Spellings that differ only in their spaces, in
-// invisible characters or in how an accent was typed are one name.
+// The names of a file's players, innings, sides and matches. Spellings that differ only in their
+// spaces, in invisible characters or in how an accent was typed are one name.
 import unicode
 import ./input { bad_line }
 
@@ -26,7 +26,7 @@ pub fn looks_empty(cell: Str) -> Bool {
 }
 
 // This is only for comparing. Some scripts need their invisible joiners to be printed properly.
-fn plain_form(spelling: Str) -> Text {
+pub fn plain_form(spelling: Str) -> Text {
   var visible = ""
   for char in spelling.chars {
     if not unicode.is_default_ignorable(char) { visible.push_char(char) }

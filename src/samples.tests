@@ -34,6 +34,9 @@ pub fn any_table(edit rng: random.Rng) -> Table {
 
 pub const log_header = "innings,bowler,batter,delivery,runs,dismissal,out\n"
 
+pub const matches_header =
+  "match,overs,wickets,first_side,first_innings,second_side,second_innings\n"
+
 // Reads one innings from rows such as "Zed,Ann,wide,1,,", which leave out the innings column.
 pub fn deliveries(rows: [Text]) -> List<Delivery> {
   text = log_header + rows.map(row => "1,{row}\n").join("")
