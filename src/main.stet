@@ -7,7 +7,10 @@ import ./card_report
 import ./comparison
 import ./counting { Table }
 import ./delivery { Innings }
+import ./fixtures
 import ./generator { Count }
+import ./match_report
+import ./matches { Match }
 import ./scoring
 import ./season { Season }
 
@@ -18,12 +21,18 @@ const default_overs = 20
 // Rewrites a cricket game's batting and bowling figures from its deliveries.
 type Command =
   | figures(deliveries: cli.File, FiguresOptions)  // print the new figures
+  | results(deliveries: cli.File, ResultsOptions)  // print each match's result
   | generate(GenerateOptions)                      // print the deliveries of some made-up innings
   // trace what changed, in a file or in made-up innings
   | compare(deliveries: cli.File?, CompareOptions)
 
 data FiguresOptions {
   counts: cli.File,  // the table of how each delivery counts
+}
+
+data ResultsOptions {
+  counts: cli.File,   // the table of how each delivery counts
+  matches: cli.File,  // each match's sides, innings, overs and wickets
 }
 
 data GenerateOptions {
@@ -49,6 +58,7 @@ Command is cli.Cli
 CompareOptions is cli.Cli { counts as "--table FILE" }
 GenerateOptions is cli.Cli { counts as "--table FILE" }
 FiguresOptions is cli.Cli { counts as "--table FILE" }
+ResultsOptions is cli.Cli { counts as "--table FILE", matches as "--matches FILE" }
 
 // An input file that can't be read or doesn't make sense.
 data Refusal { message: Text }
@@ -67,6 +77,18 @@ fn read_deliveries(file: cli.File, counts: Table) -> List<Innings> {
   ball_log.parse(text, counts) catch e { fail Refusal { message: "{file.text()}: {e.message}" } }
 }
 
+// `source` says where the innings came from, in case the mistake is in them.
+fn read_matches(file: cli.File, all_innings: [Innings], source: Str, counts: Table) -> List<Match> {
+  text = read_text(file)
+  listed = fixtures.parse(text, all_innings) catch e {
+    fail Refusal { message: "{file.text()}: {e.message}" }
+  }
+
+  listed.map(fixture => Match.of(fixture, all_innings, counts)) catch e {
+    fail Refusal { message: "{source}: {e.message}" }
+  }
+}
+
 fn print_figures(file: cli.File, options: FiguresOptions) {
   counts = read_table(options.counts)
   all_innings = read_deliveries(file, counts)
@@ -79,6 +101,14 @@ fn print_figures(file: cli.File, options: FiguresOptions) {
     }
 
     print(card_report.season_text(season))
+  })
+}
+
+fn print_results(file: cli.File, options: ResultsOptions) {
+  counts = read_table(options.counts)
+  all_matches = read_matches(options.matches, read_deliveries(file, counts), file.text(), counts)
+  io.with_stdout(print => {
+    for played in all_matches { print(match_report.match_text(played)) }
   })
 }
 
@@ -112,6 +142,7 @@ fn print_comparison(file: cli.File?, options: CompareOptions) {
 fn run(command: Command) {
   match command {
     :figures(file, options) => print_figures(file, options)
+    :results(file, options) => print_results(file, options)
     :generate(options) => print_generated(options)
     :compare(file, options) => print_comparison(file, options)
   }

@@ -1,6 +1,6 @@
 // These tests run the real main on a simulated machine.
 import server/scenarios { CommandResult, run_command, write_file }
-import ./samples { dots, log_header, standard_csv }
+import ./samples { dots, log_header, matches_header, standard_csv }
 
 const short_csv: Str = embed "../examples/short.csv"
 const short_figures: Str = embed "../examples/short.figures.txt"
@@ -126,5 +126,37 @@ test "compare refuses a file together with options for making one up" with scena
   option = each("--seed", "--innings", "--overs")
   with_tool(() => {
     expect run_command("compare short --table table {option} 1").exit_code == 2
+  })
+}
+
+fn run_results(deliveries: Str, matches: Str) -> CommandResult {
+  write_file("balls", log_header + deliveries)
+  write_file("matches", matches_header + matches)
+  run_command("results balls --table table --matches matches")
+}
+
+test "a mistake in a match is named, and no results are printed" with scenarios {
+  first = "1,Zara,Ann,fair,3,,\n1,Zara,Bob,fair,0,bowled,\n"
+  (second, message) = each(
+    (
+      "2,Ann,Yusuf,fair,2,,\n2,Ann,Yusuf,no_ball,1,,\n2,Ann,Zara,fair,0,,\n",
+      "balls: innings 2 is already finished, on line 6",
+    ),
+    ("2,Ann,Bob,fair,4,,\n", "balls: Bob bats in both innings of match final"),
+    ("2,Ann,Zara,fair,4,,\nnets,Zara,Ann,fair,1,,\n", "matches: innings nets isn't in any match"),
+    ("", "matches: innings 2 isn't in the deliveries, on line 3"),
+  )
+
+  with_tool(() => {
+    expect run_results(first + second, "rain,1,1,Reds,,Blues,\nfinal,1,1,Reds,1,Blues,2\n")
+      == refused(message)
+  })
+}
+
+test "results needs a file of matches" with scenarios {
+  with_tool(() => {
+    expect run_command("results short --table table").exit_code == 2
+    expect run_command("results short --table table --matches gone")
+      == refused("gone: no such file or folder")
   })
 }

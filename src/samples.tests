@@ -4,6 +4,8 @@ import ./ball_log
 import ./cause { Cause }
 import ./counting { Charge, Recipient, Rule, Table }
 import ./delivery { Delivery, Dismissal, Innings, Kind }
+import ./fixtures
+import ./matches { Match }
 import ./replay { Replay }
 import ./scoring { Card, score }
 
@@ -52,6 +54,26 @@ pub fn dots(count: Size, bowler: Str = "Zed") -> List<Text> {
 
 pub fn replay_of(rows: [Text]) -> Replay {
   Replay.of(Innings { name: "1", deliveries: deliveries(rows) }, standard_table())
+}
+
+// Reads a match's innings, "1" and "2", from rows like those above. One with no rows wasn't played.
+pub fn innings_of(first: [Text], second: [Text]) -> List<Innings> {
+  rows = first.map(row => "1,{row}\n") + second.map(row => "2,{row}\n")
+  ball_log.parse(log_header + rows.join(""), standard_table())
+}
+
+// A match between Reds and Blues, of one over and two wickets.
+pub fn match_of(first: [Text], second: [Text]) -> Match {
+  all_innings = innings_of(first, second)
+  fixture = fixtures.Fixture {
+    name: "final",
+    format: fixtures.Format { overs: 1, wickets: 2 },
+    first_side: "Reds",
+    second_side: "Blues",
+    innings: List.filled_by(all_innings.size, at => at),
+  }
+
+  Match.of(fixture, all_innings, standard_table())
 }
 
 // Writes each cause as its line and its reasons, as in "3 conceded counted".

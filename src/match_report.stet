@@ -1,0 +1,23 @@
+// The results, laid out for people to read.
+import ./figures { overs_text }
+import ./matches { Match }
+
+pub fn match_text(played: Match) -> Text {
+  fixture = played.fixture
+  var text = "Match {fixture.name}: {outcome_text(played)}\n"
+  for at, score in played.scores {
+    side = if at == 0 { fixture.first_side } else { fixture.second_side }
+    text.add("  {side} {score.runs} for {score.wickets} in {overs_text(score.balls)} overs\n")
+  }
+
+  text + "\n"
+}
+
+fn outcome_text(played: Match) -> Text {
+  match played.outcome {
+    :no_result => "no result"
+    :tied => "tied"
+    :first_won(runs) => "{played.fixture.first_side} won by {runs.with_noun("run")}"
+    :second_won(wickets) => "{played.fixture.second_side} won by {wickets.with_noun("wicket")}"
+  }
+}
