@@ -1,4 +1,5 @@
-// The best player of an innings. The points are the game's own, from legacy/scorecard.c.
+// The best player of an innings or of a match. The points are the game's own, from
+// legacy/scorecard.c.
 import ./scoring { Card }
 
 pub data Award { player: Text, points: Int }
@@ -31,12 +32,31 @@ pub fn best_player(card: Card) -> Award? {
     }
   }
 
+  card_points(card).max_by(candidate => candidate.points)
+}
+
+// A tie goes to whoever comes first, reading down the first innings' card and then the second's.
+pub fn player_of_the_match(first: Card, second: Card) -> Award? {
+  best_in_total(card_points(first) + card_points(second))
+}
+
+// Adds up each player's entries. A tie goes to the player with the earliest entry.
+pub fn best_in_total(entries: [Award]) -> Award? {
+  var totals = Map<Text, Int>()
+  for entry in entries { totals.get_or_insert(entry.player, 0) += entry.points }
+  candidates = totals.map((player, points) => Award { player, points })
+  candidates.max_by(candidate => candidate.points)
+}
+
+// There's an entry for each line of the card, in order.
+fn card_points(card: Card) -> List<Award> {
   batters = card.batters.map((player, batting) => Award { player, points: batting.runs })
   bowlers = card.bowlers.map((player, bowling) => Award {
     player,
-    points: 10 * bowling.maidens + 20 * bowling.wickets,
+    points: bowling_points(bowling.maidens, bowling.wickets),
   })
 
-  candidates = batters + bowlers
-  candidates.max_by(candidate => candidate.points)
+  batters + bowlers
 }
+
+pub fn bowling_points(maidens: Int, wickets: Int) -> Int { 10 * maidens + 20 * wickets }

@@ -10,6 +10,10 @@ pub fn match_text(played: Match) -> Text {
     text.add("  {side} {score.runs} for {score.wickets} in {overs_text(score.balls)} overs\n")
   }
 
+  if played.award is some(best) {
+    text.add("  Player of the match: {best.player}, with {best.points.with_noun("point")}\n")
+  }
+
   text + "\n"
 }
 

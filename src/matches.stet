@@ -1,4 +1,5 @@
 // Puts a match together from its row in the matches and its innings in the deliveries.
+import ./award { Award, player_of_the_match }
 import ./counting { Table }
 import ./delivery { Innings }
 import ./fixtures { Fixture }
@@ -10,6 +11,7 @@ pub type Match {
   pub readonly fixture: Fixture,
   pub readonly scores: List<Score>,  // one for each innings that was played
   pub readonly outcome: Outcome,
+  pub readonly award: Award?,  // the player of the match
 }
 
 // Fails if the deliveries couldn't have happened in this match.
@@ -21,7 +23,10 @@ pub fn Match.of(fixture: Fixture, all_innings: [Innings], counts: Table) -> Matc
 
   cards = fixture.innings.map(at => scoring.score(all_innings[at].deliveries, counts))
   if cards is [first, second] { check_sides(fixture.name, first, second) }
-  Match { fixture, scores, outcome: Outcome.of(scores, fixture.format) }
+
+  outcome = Outcome.of(scores, fixture.format)
+  award = if outcome is :no_result { none } else { player_of_the_match(cards[0], cards[1]) }
+  Match { fixture, scores, outcome, award }
 }
 
 fn check_sides(name: Str, first: Card, second: Card) {

@@ -12,11 +12,12 @@ fn result_of(first: [Text], second: [Text]) -> Text {
   match_text(played).lines()[0].trim_prefix("Match final: ")
 }
 
-test "a result is printed with both scores" {
+test "a result is printed with both scores, and the player of the match" {
   expect match_text(match_of(three, ["Ann,Zed,wide,0,,"] + two_out)) == """
     Match final: Reds won by 2 runs
       Reds 3 for 0 in 0.1 overs
       Blues 1 for 2 in 0.2 overs
+      Player of the match: Ann, with 43 points
 
 
     """
@@ -60,4 +61,12 @@ test "nobody bats in both innings, even as a non-striker, or bowls in both" {
   expect result_of(three, ["Bob,Yan,fair,0,run_out,Ann"]) == bats
   expect result_of(["Zed,Bob,fair,0,run_out,Ann"], ["Bob,Ann,fair,0,,"]) == bats
   expect result_of(three, ["Zed,Yan,wide,0,,"]) == "Zed bowls in both innings of match final"
+}
+
+test "a match with no result has no player, however well they played" {
+  expect match_of(three, two_out[..1]).award is none
+}
+
+test "a wicket on the winning ball still earns its points" {
+  expect match_of(three, ["Ann,Zed,wide,3,stumped,"]).award == Award { player: "Ann", points: 23 }
 }
