@@ -71,7 +71,7 @@ pub fn season_text(season: Season) -> Text {
 }
 
 // The first row is the heading. Names go on the left, and the numbers under it on the right.
-fn layout(rows: [List<Text>]) -> Text {
+pub fn layout(rows: [List<Text>]) -> Text {
   var alignments = List.filled(rows[0].size, unicode.Align.right)
   alignments[0] = :left
   unicode.format_table(rows, alignments)

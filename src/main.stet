@@ -13,6 +13,7 @@ import ./match_report
 import ./matches { Match }
 import ./scoring
 import ./season { Season }
+import ./standings { Standings }
 
 const default_seed = 1
 const default_innings = 2
@@ -21,7 +22,7 @@ const default_overs = 20
 // Rewrites a cricket game's batting and bowling figures from its deliveries.
 type Command =
   | figures(deliveries: cli.File, FiguresOptions)  // print the new figures
-  | results(deliveries: cli.File, ResultsOptions)  // print each match's result
+  | results(deliveries: cli.File, ResultsOptions)  // print each match's result, and the standings
   | generate(GenerateOptions)                      // print the deliveries of some made-up innings
   // trace what changed, in a file or in made-up innings
   | compare(deliveries: cli.File?, CompareOptions)
@@ -108,7 +109,13 @@ fn print_results(file: cli.File, options: ResultsOptions) {
   counts = read_table(options.counts)
   all_matches = read_matches(options.matches, read_deliveries(file, counts), file.text(), counts)
   io.with_stdout(print => {
-    for played in all_matches { print(match_report.match_text(played)) }
+    var standings = Standings.new()
+    for played in all_matches {
+      standings.add(played)
+      print(match_report.match_text(played))
+    }
+
+    print(match_report.standings_text(standings))
   })
 }
 

@@ -160,3 +160,11 @@ test "results needs a file of matches" with scenarios {
       == refused("gone: no such file or folder")
   })
 }
+
+test "with no matches, the standings are just their heading" with scenarios {
+  with_tool(() => {
+    expect run_results("", "") == CommandResult {
+      stdout: "Standings\n\nSide  Played  Won  Lost  Tied  No result  Points  Net run rate\n",
+    }
+  })
+}

@@ -1,6 +1,9 @@
-// The results, laid out for people to read.
+// The results and the standings, laid out for people to read.
+import ./card_report { layout }
 import ./figures { overs_text }
 import ./matches { Match }
+import ./run_rate { rate_text }
+import ./standings { Standings }
 
 pub fn match_text(played: Match) -> Text {
   fixture = played.fixture
@@ -24,4 +27,25 @@ fn outcome_text(played: Match) -> Text {
     :first_won(runs) => "{played.fixture.first_side} won by {runs.with_noun("run")}"
     :second_won(wickets) => "{played.fixture.second_side} won by {wickets.with_noun("wicket")}"
   }
+}
+
+pub fn standings_text(standings: Standings) -> Text {
+  var rows: List<List<Text>> = [
+    ["Side", "Played", "Won", "Lost", "Tied", "No result", "Points", "Net run rate"],
+  ]
+  for place in standings.ranked() {
+    record = place.record
+    rows.push([
+      place.side,
+      "{record.played()}",
+      "{record.won}",
+      "{record.lost}",
+      "{record.tied}",
+      "{record.no_results}",
+      "{record.points()}",
+      rate_text(place.rate),
+    ])
+  }
+
+  "Standings\n\n{layout(rows)}"
 }
