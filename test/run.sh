@@ -10,6 +10,9 @@ diff "$project/examples/short.figures.txt" figures.txt
 "$PROGRAM" compare "$project/examples/short.csv" --table "$table" > compare.txt
 diff "$project/examples/short.compare.txt" compare.txt
 
+"$PROGRAM" results "$project/examples/league.csv" --table "$table" --matches "$project/examples/league.matches.csv" > results.txt
+diff "$project/examples/league.results.txt" results.txt
+
 # Output that couldn't be written is never taken for success.
 if [ -w /dev/full ]; then
   for command in figures compare; do
