@@ -5,11 +5,17 @@ import ./cause { Cause, Reason }
 import ./counting { Table }
 import ./delivery { Delivery, Innings }
 import ./figures { Average, overs_text }
-import ./innings_trace { award_change, maiden_changes }
+import ./innings_trace { AwardChange, award_change, maiden_changes, match_award_change }
+import ./matches { Match }
 import ./replay { Ball, Replay }
 
 // Passes the report to `print` a piece at a time, and returns its summary.
-pub fn compare<E>(all_innings: [Innings], counts: Table, print: fn(Str) fails E) -> Text {
+pub fn compare<E>(
+  all_innings: [Innings],
+  all_matches: [Match]?,
+  counts: Table,
+  print: fn(Str) fails E,
+) -> Text {
   var averages = AverageTracer.new(), maidens = 0, awards = 0
   for innings in all_innings {
     replay = Replay.of(innings, counts)
@@ -30,6 +36,15 @@ pub fn compare<E>(all_innings: [Innings], counts: Table, print: fn(Str) fails E)
     print("\n")
   }
 
+  var match_awards = 0
+  for played in all_matches else [] {
+    change = player_change(played, all_innings, counts) else continue
+    match_awards += 1
+    print("Match {played.fixture.name}\n")
+    print("  Player of the match: {change.before} -> {change.after}\n")
+    print("{causes_text(change.causes)}\n")
+  }
+
   average_changes = averages.changes()
   if not average_changes.is_empty() { print("All innings\n") }
   for change in average_changes {
@@ -41,6 +56,7 @@ pub fn compare<E>(all_innings: [Innings], counts: Table, print: fn(Str) fails E)
   if not average_changes.is_empty() { print("\n") }
 
   var rows: List<List<Text>> = [["  Maidens", "{maidens}"], ["  Best player", "{awards}"]]
+  if all_matches is not none { rows.push(["  Player of the match", "{match_awards}"]) }
   for measure in Measure.all {
     rows.push(["  {measure.title}", "{average_changes.count(change => change.measure == measure)}"])
   }
@@ -48,6 +64,13 @@ pub fn compare<E>(all_innings: [Innings], counts: Table, print: fn(Str) fails E)
   ball_count = all_innings.sum(innings => innings.deliveries.size)
   "Figures that changed in {all_innings.size} innings, of {ball_count.with_noun("delivery", "deliveries")}\n"
     + unicode.format_table(rows, [:left, :right])
+}
+
+// The innings are replayed again, since keeping each replay until its match would cost much memory.
+fn player_change(played: Match, all_innings: [Innings], counts: Table) -> AwardChange? {
+  if played.outcome is :no_result { return none }
+  replays = played.fixture.innings.map(at => Replay.of(all_innings[at], counts))
+  match_award_change(replays[0], replays[1])
 }
 
 fn heading(innings: Replay) -> Text {

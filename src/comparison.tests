@@ -1,7 +1,7 @@
 // Tries the scoring and the traces on any table, and on innings that the generator would never
 // make.
 import random
-import ./award { best_player }
+import ./award { best_player, player_of_the_match }
 import ./counting { Rule }
 import ./delivery { Dismissal, Kind, Wicket }
 import ./figures { Batting, Bowling }
@@ -317,5 +317,68 @@ test "an award only blames balls that moved the old winner's points or the new o
           or maiden_causes.any(other => other.ball == cause.ball and other.reasons.has(reason))
       }
     }
+  }
+}
+
+// The same deliveries with the sides changed over, and with lines of their own.
+fn as_reply(innings: Innings, first_line: Int) -> Innings {
+  batters = Map.of_pairs([("Ann", "Zed"), ("Bob", "Yan"), ("Cy", "Xi")])
+  bowlers = Map.of(batters.entry_list(), entry => (entry.value, entry.key))
+  deliveries = innings.deliveries.map(ball => Delivery {
+    ..ball,
+    line: first_line + ball.line,
+    bowler: bowlers[ball.bowler],
+    batter: batters[ball.batter],
+    wicket: ball.wicket.map(wicket => Wicket { ..wicket, player: batters[wicket.player] }),
+  })
+
+  Innings { name: innings.name, deliveries }
+}
+
+fn old_match_points(replays: [Replay], player: Str) -> Int {
+  replays
+    .filter_map(replay => replay.before.batters.get(player) else replay.before.bowlers.get(player))
+    .sum(figures => figures.runs + 10 * figures.maidens + 20 * figures.wickets)
+}
+
+fn new_match_points(replays: [Replay], player: Str) -> Int {
+  replays.sum(replay => {
+    bowling = replay.after.bowling(player)
+    replay.after.batting(player).runs + 10 * bowling.maidens + 20 * bowling.wickets
+  })
+}
+
+test "every changed player of the match is listed, and its balls explain both players' points" (
+  seed: Int,
+) {
+  var rng = random.new(seed)
+  counts = any_table(edit rng)
+  first = Replay.of(any_innings(edit rng, "1"), counts)
+  second = Replay.of(as_reply(any_innings(edit rng, "2"), each(-100, 100)), counts)
+  replays = [first, second]
+  players = replays.flat_map(replay => replay.after.batters.keys() + replay.after.bowlers.keys())
+  before = players.max_by(player => old_match_points(replays, player))
+  after = players.max_by(player => new_match_points(replays, player))
+  expect player_of_the_match(first.after, second.after)?.player == after
+
+  change = match_award_change(first, second) else {
+    expect before == after
+    return
+  }
+
+  expect change.before == before and change.after == after and before != after
+  lines = change.causes.map(cause => cause.ball.delivery.line)
+  expect not lines.is_empty() and lines.is_sorted() and Set.of(lines).size == lines.size
+
+  winners = [change.before, change.after]
+  for player in winners {
+    batted = change.causes.filter(cause => cause.ball.delivery.batter == player)
+    bowled = change.causes.filter(cause => cause.ball.delivery.bowler == player)
+    gain = shift(batted, :runs) + 10 * shift(bowled, :maiden) + 20 * shift(bowled, :credited)
+    expect old_match_points(replays, player) + gain == new_match_points(replays, player)
+  }
+
+  for cause in change.causes {
+    expect cause.reasons.all(reason => winners.any(player => moves_figure(player, cause, reason)))
   }
 }

@@ -1,7 +1,8 @@
-// Finds the maidens and the award that changed in one innings, and the balls that changed them.
-import ./award { best_player }
+// Finds the maidens and the awards that changed in an innings or a match, and the balls that
+// changed them.
+import ./award { Award, best_in_total, best_player, bowling_points, player_of_the_match }
 import ./cause { Cause, Reason, applies }
-import ./replay { Ball, Replay }
+import ./replay { Ball, OldCard, Replay }
 
 pub data MaidenChange { player: Text, before: Int, after: Int, causes: List<Cause> }
 pub data AwardChange { before: Text, after: Text, causes: List<Cause> }
@@ -91,9 +92,33 @@ spec fn is_new_maiden(balls: [Ball], over: Int) -> Bool {
 pub fn award_change(innings: Replay) -> AwardChange? {
   before = innings.before.best_player else panic("an innings has a delivery")
   after = best_player(innings.after)?.player else panic("an innings has a delivery")
+  trace_award(before, after, player => points_causes(innings, player))
+}
+
+// The old code has no award for a match, so its player is picked from its two cards by the new
+// rule.
+pub fn match_award_change(first: Replay, second: Replay) -> AwardChange? {
+  before = best_in_total(old_points(first.before) + old_points(second.before))?.player
+    else panic("an innings has a delivery")
+  after =
+    player_of_the_match(first.after, second.after)?.player else panic("an innings has a delivery")
+  trace_award(before, after, player => points_causes(first, player) + points_causes(second, player))
+}
+
+fn old_points(card: OldCard) -> List<Award> {
+  batters = card.batters.map((player, figures) => Award { player, points: figures.runs })
+  bowlers = card.bowlers.map((player, figures) => Award {
+    player,
+    points: bowling_points(figures.maidens, figures.wickets),
+  })
+
+  batters + bowlers
+}
+
+fn trace_award(before: Str, after: Str, causes_for: fn(Str) -> List<Cause>) -> AwardChange? {
   if before == after { return none }
 
-  var causes = points_causes(innings, before) + points_causes(innings, after)
+  var causes = causes_for(before) + causes_for(after)
   causes.sort_by(cause => cause.ball.delivery.line)
   AwardChange { before, after, causes: merge_by_ball(causes) }
 }

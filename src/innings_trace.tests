@@ -1,4 +1,4 @@
-import ./samples { dots, outline, replay_of }
+import ./samples { dots, innings_of, outline, replay_of, standard_table }
 
 fn maidens(rows: [Text]) -> List<Text> {
   maiden_changes(replay_of(rows)).map(
@@ -76,4 +76,23 @@ test "a ball that changes both winners' points is listed once" {
 
 test "both scorers break a tie alike" {
   expect award(dots(6) + ["Yan,Bob,fair,10,,", "Yan,Ann,fair,10,,"]) is none
+}
+
+fn match_award(first: [Text], second: [Text]) -> Text? {
+  replays = innings_of(first, second).map(innings => Replay.of(innings, standard_table()))
+  match_award_change(replays[0], replays[1])
+    .map(change => "{change.before} to {change.after}: {outline(change.causes).join(", ")}")
+}
+
+test "a player of the match is traced to both players' balls in both innings, and nobody else's" {
+  first: List<Text> = [
+    "Zed,Ann,fair,6,,", "Zed,Bob,wide,0,,", "Zed,Ann,wide,0,,", "Zed,Bob,fair,0,run_out,",
+  ]
+  second: List<Text> = List.filled(5, "Ann,Zed,fair,0,,") + ["Ann,Zed,bye,1,,", "Cy,Zed,wide,0,,"]
+  expect match_award(first, second) == "Zed to Ann: 4 runs, 5 credited, 11 conceded maiden, 12 runs"
+}
+
+test "both scorers break a tie for the match alike" {
+  expect match_award(dots(6), ["Bob,Yan,fair,10,,"]) is none
+  expect match_award(dots(1), ["Bob,Yan,fair,5,,", "Bob,Zed,fair,5,,"]) is none
 }

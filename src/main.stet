@@ -44,11 +44,12 @@ data GenerateOptions {
 }
 
 data CompareOptions {
-  counts: cli.File,  // the table of how each delivery counts
-  summary: Bool,     // only count the changes
-  seed: Int?,        // as for generate, if there's no file
-  innings: Count?,   // as for generate, if there's no file
-  overs: Count?,     // as for generate, if there's no file
+  counts: cli.File,    // the table of how each delivery counts
+  matches: cli.File?,  // also trace each changed player of these matches
+  summary: Bool,       // only count the changes
+  seed: Int?,          // as for generate, if there's no file
+  innings: Count?,     // as for generate, if there's no file
+  overs: Count?,       // as for generate, if there's no file
 }
 
 fn CompareOptions.asks_to_generate(self) -> Bool {
@@ -56,7 +57,7 @@ fn CompareOptions.asks_to_generate(self) -> Bool {
 }
 
 Command is cli.Cli
-CompareOptions is cli.Cli { counts as "--table FILE" }
+CompareOptions is cli.Cli { counts as "--table FILE", matches as "--matches FILE" }
 GenerateOptions is cli.Cli { counts as "--table FILE" }
 FiguresOptions is cli.Cli { counts as "--table FILE" }
 ResultsOptions is cli.Cli { counts as "--table FILE", matches as "--matches FILE" }
@@ -139,9 +140,13 @@ fn print_comparison(file: cli.File?, options: CompareOptions) {
     )
   }
 
+  source = file?.text() else "the made-up innings"
+  all_matches = options.matches.map(named => read_matches(named, all_innings, source, counts))
   io.with_stdout(print => {
-    summary =
-      comparison.compare(all_innings, counts, text => if not options.summary { print(text) })
+    summary = comparison.compare(all_innings, all_matches, counts, text => if not options.summary {
+      print(text)
+    })
+
     print(summary)
   })
 }

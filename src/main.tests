@@ -132,13 +132,13 @@ test "compare refuses a file together with options for making one up" with scena
   })
 }
 
-fn run_results(deliveries: Str, matches: Str) -> CommandResult {
+fn run_on_matches(command: Str, deliveries: Str, matches: Str) -> CommandResult {
   write_file("balls", log_header + deliveries)
   write_file("matches", matches_header + matches)
-  run_command("results balls --table table --matches matches")
+  run_command("{command} balls --table table --matches matches")
 }
 
-test "a mistake in a match is named, and no results are printed" with scenarios {
+test "a mistake in a match is named, and neither command prints anything" with scenarios {
   first = "1,Zara,Ann,fair,3,,\n1,Zara,Bob,fair,0,bowled,\n"
   (second, message) = each(
     (
@@ -150,9 +150,13 @@ test "a mistake in a match is named, and no results are printed" with scenarios 
     ("", "matches: innings 2 isn't in the deliveries, on line 3"),
   )
 
+  command = each("results", "compare", "compare --summary")
   with_tool(() => {
-    expect run_results(first + second, "rain,1,1,Reds,,Blues,\nfinal,1,1,Reds,1,Blues,2\n")
-      == refused(message)
+    expect run_on_matches(
+      command,
+      first + second,
+      "rain,1,1,Reds,,Blues,\nfinal,1,1,Reds,1,Blues,2\n",
+    ) == refused(message)
   })
 }
 
@@ -166,7 +170,7 @@ test "results needs a file of matches" with scenarios {
 
 test "with no matches, the standings are just their heading" with scenarios {
   with_tool(() => {
-    expect run_results("", "") == CommandResult {
+    expect run_on_matches("results", "", "") == CommandResult {
       stdout: "Standings\n\nSide  Played  Won  Lost  Tied  No result  Points  Net run rate\n",
     }
   })
@@ -213,7 +217,8 @@ test "the player of the match adds their batting to their bowling" with scenario
     """
 
   with_tool(() => {
-    expect run_results(deliveries, "final,1,2,Reds,1,Blues,2") == CommandResult { stdout: results }
+    expect run_on_matches("results", deliveries, "final,1,2,Reds,1,Blues,2")
+      == CommandResult { stdout: results }
   })
 }
 
@@ -242,7 +247,8 @@ test "a wicket on the winning ball is in the score, but not the margin or the ra
     """
 
   with_tool(() => {
-    expect run_results(deliveries, "cup,5,2,Reds,1,Blues,2") == CommandResult { stdout: results }
+    expect run_on_matches("results", deliveries, "cup,5,2,Reds,1,Blues,2")
+      == CommandResult { stdout: results }
   })
 }
 
@@ -278,7 +284,94 @@ test "the table says when a match's overs are bowled" with scenarios {
 
   with_tool(() => {
     write_file("table", standard_csv.replace("wide,yes,no,1", "wide,no,no,2"))
-    expect run_results(deliveries, "juniors,1,10,Reds,1,Blues,2")
+    expect run_on_matches("results", deliveries, "juniors,1,10,Reds,1,Blues,2")
       == CommandResult { stdout: results }
+  })
+}
+
+test "compare lists a changed player of the match before the averages, and counts it"
+    with scenarios {
+  deliveries = """
+    1,Zara,Ann,fair,6,,
+    1,Zara,Ann,fair,4,,
+    1,Zara,Ann,fair,0,run_out,Bob
+    2,Ann,Yusuf,fair,4,,
+    2,Ann,Yusuf,wide,0,,
+    2,Ann,Yusuf,fair,6,,
+    """
+
+  report = """
+    Innings 1
+      Old: 10 in 0.3 overs (batters 10, extras 0)
+      New: 10 in 0.3 overs (batters 10, extras 0)
+      Best player: Zara -> Ann
+        line 4, innings 1, ball 0.3, Zara to Ann, fair 0, Bob run_out: no longer the bowler's wicket
+
+    Innings 2
+      Old: 11 in 0.3 overs (batters 11, extras 1)
+      New: 11 in 0.2 overs (batters 10, extras 1)
+
+    Match final
+      Player of the match: Zara -> Ann
+        line 4, innings 1, ball 0.3, Zara to Ann, fair 0, Bob run_out: no longer the bowler's wicket
+
+    All innings
+      Strike rate of Yusuf: 366.66 -> 500.00
+        line 6, innings 2, ball 0.2, Ann to Yusuf, wide 0: batter's runs 1 -> 0; no longer a ball faced
+      Bowling average of Zara: 10.00 -> none
+        line 4, innings 1, ball 0.3, Zara to Ann, fair 0, Bob run_out: no longer the bowler's wicket
+      Economy of Zara: 33.33 -> 20.00
+        line 2, innings 1, ball 0.1, Zara to Ann, fair 6: was taken for a tenth of an over
+        line 3, innings 1, ball 0.2, Zara to Ann, fair 4: was taken for a tenth of an over
+        line 4, innings 1, ball 0.3, Zara to Ann, fair 0, Bob run_out: was taken for a tenth of an over
+      Economy of Ann: 36.66 -> 33.00
+        line 5, innings 2, ball 0.1, Ann to Yusuf, fair 4: was taken for a tenth of an over
+        line 6, innings 2, ball 0.2, Ann to Yusuf, wide 0: no longer advances the over; was taken for a tenth of an over
+        line 7, innings 2, ball 0.2, Ann to Yusuf, fair 6: was taken for a tenth of an over
+
+    Figures that changed in 2 innings, of 6 deliveries
+      Maidens              0
+      Best player          1
+      Player of the match  1
+      Batting average      0
+      Strike rate          1
+      Bowling average      1
+      Economy              2
+
+    """
+
+  with_tool(() => {
+    expect run_on_matches("compare", deliveries, "final,1,1,Reds,1,Blues,2")
+      == CommandResult { stdout: report }
+    summary = run_on_matches("compare --summary", deliveries, "final,1,1,Reds,1,Blues,2").stdout
+    expect summary.starts_with("Figures that changed") and report.ends_with(summary)
+  })
+}
+
+test "the new figures alone decide whether a match has a player to compare" with scenarios {
+  // For the old scorer, the wide is the sixth ball of the second innings.
+  first = "1,Zed,Ann,fair,6,,\n1,Zed,Ann,fair,0,run_out,\n"
+  dot = "2,Bob,Yan,bye,0,,\n"
+  second = "2,Bob,Yan,wide,0,,\n" + dot.repeat(5)
+  with_tool(() => {
+    stopped = run_on_matches("compare", first + second, "A,1,1,Reds,1,Blues,2").stdout
+    expect not stopped.contains("Match A") and stopped.contains("  Player of the match  0\n")
+    finished = run_on_matches("compare", first + second + dot, "A,1,1,Reds,1,Blues,2").stdout
+    expect finished.contains("Match A\n  Player of the match: Zed -> Ann\n")
+  })
+}
+
+test "compare takes matches for made-up innings, and holds the innings to them" with scenarios {
+  with_tool(() => {
+    write_file("made", run_command("generate --table table --overs 2").stdout)
+    write_file("matches", "{matches_header}A,2,10,Home,1,Away,2\n")
+    from_file = run_command("compare made --table table --matches matches")
+    expect from_file.stdout.contains("Player of the match")
+    expect run_command("compare --table table --matches matches --overs 2") == from_file
+
+    // The first over has a wide in it, so it ends on line 8.
+    write_file("matches", "{matches_header}A,1,10,Home,1,Away,2\n")
+    expect run_command("compare --table table --matches matches --overs 2")
+      == refused("the made-up innings: innings 1 is already finished, on line 9")
   })
 }
