@@ -172,11 +172,29 @@ def sides(balls):
     return batters, grouped(balls, lambda ball: ball.bowler)
 
 
-def best_player(batters, bowlers, scorer):
-    points = {name: total(faced, scorer, "runs") for name, faced in batters.items()}
-    for name, bowled in bowlers.items():
-        points[name] = 10 * total(bowled, scorer, "maiden") + 20 * total(bowled, scorer, "credited")
-    return max(points, key=points.get)
+def best_player(cards, scorer):
+    """Returns the player with the most points on these cards together, and those points."""
+    points = Counter()
+    for batters, bowlers in cards:
+        for name, faced in batters.items():
+            points[name] += total(faced, scorer, "runs")
+        for name, bowled in bowlers.items():
+            points[name] += 10 * total(bowled, scorer, "maiden") + 20 * total(bowled, scorer, "credited")
+    return max(points.items(), key=lambda entry: entry[1])
+
+
+def award_lines(title, cards, changes):
+    (old, _), (new, _) = best_player(cards, "old"), best_player(cards, "new")
+    if old != new:
+        changes[title] += 1
+        yield f"  {title}: {old} -> {new}"
+        suspects = []
+        for player in (old, new):
+            for batters, bowlers in cards:
+                suspects += [(ball, ["runs"]) for ball in batters.get(player, [])]
+                suspects += [(ball, ["credited"]) for ball in bowlers.get(player, [])]
+                suspects += maiden_suspects(bowlers.get(player, []))
+        yield from cause_lines(suspects)
 
 
 def innings_lines(name, balls, changes):
@@ -194,16 +212,7 @@ def innings_lines(name, balls, changes):
             yield f"  Maidens by {player}: {old} -> {new}"
             yield from cause_lines(maiden_suspects(bowled))
 
-    old, new = best_player(batters, bowlers, "old"), best_player(batters, bowlers, "new")
-    if old != new:
-        changes["Best player"] += 1
-        yield f"  Best player: {old} -> {new}"
-        suspects = []
-        for player in (old, new):
-            suspects += [(ball, ["runs"]) for ball in batters.get(player, [])]
-            suspects += [(ball, ["credited"]) for ball in bowlers.get(player, [])]
-            suspects += maiden_suspects(bowlers.get(player, []))
-        yield from cause_lines(suspects)
+    yield from award_lines("Best player", [(batters, bowlers)], changes)
     yield ""
 
 
@@ -223,22 +232,39 @@ def average_lines(balls, changes):
                     yield from cause_lines((ball, reasons) for ball in own)
 
 
-def report(deliveries, table):
-    """Returns the lines of the traces, and those of the summary."""
+def report(deliveries, table, decided=None):
+    """Returns the lines of the traces, and those of the summary.
+
+    With --matches, `decided` has the names of the two innings of each match that had a result.
+    """
     balls, changes, traces = list(read_balls(deliveries, table)), Counter(), []
     all_innings = [(name, list(its)) for name, its in groupby(balls, lambda ball: ball.innings)]
     for name, its_balls in all_innings:
         mark_overs(its_balls)
         traces += innings_lines(name, its_balls, changes)
+    by_name = dict(all_innings)
+    for match, names in (decided or {}).items():
+        cards = [sides(by_name[name]) for name in names]
+        if lines := list(award_lines("Player of the match", cards, changes)):
+            traces += [f"Match {match}", *lines, ""]
     if averages := list(average_lines(balls, changes)):
         traces += ["All innings", *averages, ""]
 
     noun = "delivery" if len(balls) == 1 else "deliveries"
     summary = [f"Figures that changed in {len(all_innings)} innings, of {len(balls):,} {noun}"]
     width = len(str(max(changes.values(), default=0)))
-    for title in ["Maidens", "Best player"] + [measure[0] for measure in BATTING + BOWLING]:
-        summary.append(f"  {title:<15}  {changes[title]:>{width}}")
+    titles = ["Maidens", "Best player"] + ["Player of the match"] * (decided is not None)
+    titles += [measure[0] for measure in BATTING + BOWLING]
+    for title in titles:
+        summary.append(f"  {title:<{max(map(len, titles))}}  {changes[title]:>{width}}")
     return traces, summary
+
+
+def expect_lines(label, output, expected):
+    printed = output.splitlines()
+    for printed_line, expected_line in zip(printed, expected):
+        assert printed_line == expected_line, f"{label}: {printed_line!r} should be {expected_line!r}"
+    assert len(printed) == len(expected), label
 
 
 def check(label, deliveries, table):
@@ -246,10 +272,7 @@ def check(label, deliveries, table):
     Path("table.csv").write_text(table)
     traces, summary = report(deliveries, table)
     for options, expected in ([], traces + summary), (["--summary"], summary):
-        printed = run("compare", "deliveries.csv", "--table", "table.csv", *options).splitlines()
-        for printed_line, expected_line in zip(printed, expected):
-            assert printed_line == expected_line, f"{label}: {printed_line!r} should be {expected_line!r}"
-        assert len(printed) == len(expected), label
+        expect_lines(label, run("compare", "deliveries.csv", "--table", "table.csv", *options), expected)
     return "\n".join(traces)
 
 
@@ -293,15 +316,16 @@ def any_deliveries(rng):
     return "\n".join(lines) + "\n"
 
 
-season = run("generate", "--table", STANDARD, "--seed", "5", "--innings", "200")
-seen = check("a made-up season", season, STANDARD.read_text())
-for seed in range(150):
-    rng = random.Random(seed)
-    seen += check(f"seed {seed}", any_deliveries(rng), any_table(rng))
+if __name__ == "__main__":
+    season = run("generate", "--table", STANDARD, "--seed", "5", "--innings", "200")
+    seen = check("a made-up season", season, STANDARD.read_text())
+    for seed in range(150):
+        rng = random.Random(seed)
+        seen += check(f"seed {seed}", any_deliveries(rng), any_table(rng))
 
-# The old scorer counts every ball as faced and every wicket as the bowler's, so those only go one way.
-for wording in [
-    "batter's runs", "runs conceded", "no longer a ball faced", "no longer the bowler's wicket",
-    "now advances", "no longer advances", "now ends", "no longer ends", "a tenth", "bowlers shared",
-]:
-    assert wording in seen, f"no trace said {wording!r}"
+    # The old scorer counts every ball as faced and every wicket as the bowler's, so those only go one way.
+    for wording in [
+        "batter's runs", "runs conceded", "no longer a ball faced", "no longer the bowler's wicket",
+        "now advances", "no longer advances", "now ends", "no longer ends", "a tenth", "bowlers shared",
+    ]:
+        assert wording in seen, f"no trace said {wording!r}"
