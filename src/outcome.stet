@@ -4,6 +4,7 @@ import ./delivery { Delivery, Innings }
 import ./figures { balls_per_over }
 import ./fixtures { Format }
 import ./input { bad_line }
+import ./scoring { balls_in }
 
 // A side's score in one innings.
 pub data Score { runs: Size = 0, wickets: Size = 0, balls: Size = 0, ends_in_wicket: Bool = false }
@@ -17,8 +18,16 @@ fn Score.is_finished(self, format: Format, to_beat: Int?) -> Bool {
 
 // Fails on the first delivery that comes after the innings is finished.
 pub fn Score.of(innings: Innings, counts: Table, format: Format, to_beat: Int?) -> Score {
+  claim fails == runs_on(innings.deliveries, counts, format, to_beat)
+  claim if succeeds { is_score_of(result, innings.deliveries, counts) }
+
   var score = Score {}
-  for ball in innings.deliveries {
+  for at, ball in innings.deliveries {
+    invariant is_score_of(score, innings.deliveries[..at], counts)
+    invariant every earlier in 0..at {
+      not is_over(innings.deliveries[..earlier], counts, format, to_beat)
+    }
+
     if score.is_finished(format, to_beat) {
       fail bad_line(ball.line, "innings {innings.name} is already finished")
     }
@@ -31,6 +40,32 @@ pub fn Score.of(innings: Innings, counts: Table, format: Format, to_beat: Int?) 
   }
 
   score
+}
+
+pub spec fn runs_in(deliveries: [Delivery], counts: Table) -> Int {
+  deliveries.sum(ball => ball.runs + counts.rule(ball.kind).penalty)
+}
+
+pub spec fn wickets_in(deliveries: [Delivery]) -> Int {
+  deliveries.count(ball => ball.wicket is not none)
+}
+
+pub spec fn is_score_of(score: Score, deliveries: [Delivery], counts: Table) -> Bool {
+  score.runs == runs_in(deliveries, counts)
+    and score.wickets == wickets_in(deliveries)
+    and score.balls == balls_in(deliveries, counts)
+    and score.ends_in_wicket == (deliveries.last() is some(ball) and ball.wicket is not none)
+}
+
+pub spec fn is_over(deliveries: [Delivery], counts: Table, format: Format, to_beat: Int?) -> Bool {
+  balls_in(deliveries, counts) / 6 >= format.overs
+    or wickets_in(deliveries) >= format.wickets
+    or (to_beat is some(runs) and runs_in(deliveries, counts) > runs)
+}
+
+// Whether a delivery was bowled after the innings was over.
+pub spec fn runs_on(deliveries: [Delivery], counts: Table, format: Format, to_beat: Int?) -> Bool {
+  any at in 0..deliveries.size { is_over(deliveries[..at], counts, format, to_beat) }
 }
 
 pub type Outcome = no_result | tied | first_won(runs: Int) | second_won(wickets: Int)

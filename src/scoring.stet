@@ -166,7 +166,7 @@ pub fn score(deliveries: [Delivery], counts: Table) -> Card {
   card
 }
 
-spec fn balls_in(deliveries: [Delivery], counts: Table) -> Int {
+pub spec fn balls_in(deliveries: [Delivery], counts: Table) -> Int {
   deliveries.count(ball => not counts.rule(ball.kind).is_bowled_again)
 }
 
