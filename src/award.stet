@@ -37,19 +37,63 @@ pub fn best_player(card: Card) -> Award? {
 
 // A tie goes to whoever comes first, reading down the first innings' card and then the second's.
 pub fn player_of_the_match(first: Card, second: Card) -> Award? {
+  claim if result is some(best) {
+    best.points == points_due(best.player, first) + points_due(best.player, second)
+  }
+
+  // Nobody on either card has more.
+  claim every player: Text {
+    if is_on(player, first) or is_on(player, second) {
+      result is some(best) and points_due(player, first) + points_due(player, second) <= best.points
+    }
+  }
+
   best_in_total(card_points(first) + card_points(second))
+}
+
+spec fn is_on(player: Str, card: Card) -> Bool {
+  card.batters.has(player) or card.bowlers.has(player)
+}
+
+spec fn points_due(player: Str, card: Card) -> Int {
+  card.batting(player).runs + 10 * card.bowling(player).maidens + 20 * card.bowling(player).wickets
+}
+
+spec fn total_of(player: Str, entries: [Award]) -> Int {
+  entries.sum(entry => if entry.player == player { entry.points } else { 0 })
 }
 
 // Adds up each player's entries. A tie goes to the player with the earliest entry.
 pub fn best_in_total(entries: [Award]) -> Award? {
+  claim if result is some(best) { best.points == total_of(best.player, entries) }
+  claim every entry in entries {
+    result is some(best) and total_of(entry.player, entries) <= best.points
+  }
+
   var totals = Map<Text, Int>()
-  for entry in entries { totals.get_or_insert(entry.player, 0) += entry.points }
+  for at, entry in entries {
+    invariant every player: Text {
+      (totals.get(player) else 0) == total_of(player, entries[..at])
+    }
+
+    invariant every earlier in entries[..at] { totals.has(earlier.player) }
+
+    totals.get_or_insert(entry.player, 0) += entry.points
+  }
+
   candidates = totals.map((player, points) => Award { player, points })
   candidates.max_by(candidate => candidate.points)
 }
 
 // There's an entry for each line of the card, in order.
 fn card_points(card: Card) -> List<Award> {
+  claim every player: Text { total_of(player, result) == points_due(player, card) }
+  claim every player: Text {
+    if is_on(player, card) {
+      any entry in result { entry.player == player }
+    }
+  }
+
   batters = card.batters.map((player, batting) => Award { player, points: batting.runs })
   bowlers = card.bowlers.map((player, bowling) => Award {
     player,
