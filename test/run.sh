@@ -21,4 +21,9 @@ if [ -w /dev/full ]; then
     [ "$status" -eq 3 ]
     grep -q 'the output is incomplete' error.txt
   done
+
+  status=0
+  "$PROGRAM" results "$project/examples/league.csv" --table "$table" --matches "$project/examples/league.matches.csv" > /dev/full 2> error.txt || status=$?
+  [ "$status" -eq 3 ]
+  grep -q 'the output is incomplete' error.txt
 fi

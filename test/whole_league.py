@@ -175,6 +175,18 @@ def any_league(rng, table):
     return "\n".join([DELIVERIES_HEADING, *sum(all_innings, []), ""]), table, "\n".join([*matches, ""])
 
 
+def longest_match():
+    """Both sides bat for 999 overs, and lose their 999th wicket on the last ball."""
+    rows = [DELIVERIES_HEADING]
+    for batting, bowling, scored in ("A", "B", 255), ("B", "A", 1):
+        for ball in range(6 * 999):
+            how, out = ("run_out", f"{batting}{ball // 6}") if ball % 6 == 5 else ("", "")
+            rows.append(f"{batting},{bowling}{ball // 6},{batting}{ball // 6},fair,{scored},{how},{out}")
+    return "\n".join([*rows, ""]), STANDARD.read_text(), f"{MATCHES_HEADING}\nlong,999,999,Reds,A,Blues,B\n"
+
+
+assert "Reds won by 1,522,476 runs" in check("the longest match", *longest_match())
+
 season = run("generate", "--table", STANDARD, "--seed", "5", "--innings", "200")
 rows = [f"m{at},20,10,Home{at % 3},{2 * at + 1},Away{at % 5},{2 * at + 2}" for at in range(100)]
 seen = check("a made-up season", season, STANDARD.read_text(), "\n".join([MATCHES_HEADING, *rows, ""]))
