@@ -1,6 +1,6 @@
 # Cricket figures, ball by ball
 
-Rewrites a cricket game's batting and bowling figures from its deliveries, using a table of how each delivery counts. It also runs the game's old C scorecard (legacy/) on the same deliveries, and traces each changed average, maiden (a scoreless over) and best-player award to the balls that changed it.
+Rewrites a cricket game's batting and bowling figures from its deliveries, using a table of how each delivery counts. It also runs the game's old C scorecard (legacy/) on the same deliveries, and traces each changed average, maiden (a scoreless over) and best-player award to the balls that changed it. Given a file of matches, it works out their results, their players of the match and the standings.
 
 The old scorecard treats 4.3 overs as a decimal, counts a wide as a ball and gives its runs to the batter, charges byes to the bowler, and credits the bowler with every wicket.
 
@@ -19,6 +19,12 @@ Building needs a C compiler. Keep the folder cricket.foreign beside the program.
     tmp/cricket compare --table tables/standard.csv --seed 7 --innings 100 --overs 20
     tmp/cricket generate --table tables/standard.csv --seed 7 --innings 100 --overs 20
 
+    # Each match's result and player, and the standings
+    tmp/cricket results examples/league.csv --table tables/standard.csv --matches examples/league.matches.csv
+
+    # What changed, including the players of those matches. This works for made-up innings too.
+    tmp/cricket compare examples/league.csv --table tables/standard.csv --matches examples/league.matches.csv
+
 `compare --summary` only counts the changes. Without it, they look like this:
 
     Maidens by Zara: 0 -> 1
@@ -27,7 +33,7 @@ Building needs a C compiler. Keep the folder cricket.foreign beside the program.
 
 The exit code is 1 for a bad input file, 2 for a bad command line or a missing cricket.foreign, and 3 if the output couldn't be written. A closed pipe, as with `| head`, ends it quietly with 141.
 
-The deliveries are held in memory, even when they're made up. Comparing 2.4 million in 20-over innings takes about 4 seconds and 800 MB. The same number in one innings takes about three times as much of each.
+The deliveries are held in memory, even when they're made up. Comparing 2.4 million in 20-over innings takes about 4 seconds and 800 MB. The same number in one innings takes about three times as much of each. With `--matches`, comparing takes about half as long again, since each match's innings are scored again.
 
 ## The table
 It's CSV, like tables/standard.csv, with one row for each of `fair`, `wide`, `no_ball`, `no_ball_bye`, `bye` and `leg_bye`.
@@ -48,6 +54,19 @@ The dismissals are `bowled`, `caught`, `lbw`, `stumped`, `hit_wicket`, `hit_twic
 ## The deliveries
 They're CSV too, like examples/short.csv, in the order that they were bowled. The columns are `innings` (any name), `bowler`, `batter`, `delivery`, `runs` (from 0 to 255, without the penalty), `dismissal` (usually empty) and `out` (who was dismissed, or empty for the batter on strike).
 
+## The matches
+They're CSV as well, like examples/league.matches.csv, with a row for each limited-overs match. Every innings in the deliveries has to be in exactly one.
+
+| Column | Meaning |
+|-|-|
+| `match` | Its name |
+| `overs` | The overs in each innings, from 1 to 999 |
+| `wickets` | How many put a side all out, from 1 to 999 |
+| `first_side`, `second_side` | The sides, in the order that they bat |
+| `first_innings`, `second_innings` | Their innings, as named in the deliveries. The second, or both, may be empty if play stopped. Made-up innings are named 1, 2, 3 and so on. |
+
+NOTES.md has the rules for results, the player of the match and the standings, and lists the mistakes that are refused.
+
 ## What's proved
 For the new scorecard of an innings, with any table and any deliveries:
 - Batters' runs plus extras equal the team's total, which is all the runs and penalties.
@@ -65,6 +84,18 @@ Across innings:
 - A season starts from nothing, and adding an innings adds exactly each player's runs, balls faced, outs, balls bowled, runs conceded, wickets and maidens. That the commands add each innings once is only tested.
 - All four new averages are the true ratio cut to two places, and are missing only when there's nothing to divide by. An economy rate takes each ball as a sixth of an over, and 27 balls are written as 4.3.
 
+For a match, once its row has been read:
+- Its scores are those that the deliveries and the table give. It has a result exactly when its second innings is finished.
+- A side wins only with more runs than its opponent, and a tie needs equal totals. The margin is the difference in runs, or the wickets that were left before the winning ball, and is at least 1.
+- It's refused exactly when a delivery comes after its innings is finished, or a player is among the batters on both cards, or the bowlers on both. What the message names is only tested.
+- Given two cards, nobody on them has more points over both than the player who's picked, whose points are exact. A match with no result has no player. Who gets a tie, and that a match's player is picked from its own two cards, are only tested.
+
+For the standings:
+- They start empty, and each match adds exactly two points, between its own two sides. A win is worth two, and a tie or no result one. That `results` adds each match once is only tested.
+- A match with a result adds exactly its runs and balls to both sides' net run rates, and one with no result adds none. A side that's all out counts its full overs, unless it won its chase on that ball.
+- Net run rate is the exact fraction from those runs and balls, with each ball a sixth of an over, and is missing only when either part has no balls. It's rounded to the nearest thousandth, with halves away from zero. Its sign and `-` are printing, which is only tested.
+- Two sides are compared by points and then by exact net run rate, with a missing one as zero. Sorting them by that, with ties in order of first mention, is only tested.
+
 For the traces, there are just two things:
 - What the new scorer records for each ball (its runs, whether it counts, whether it ends a maiden, and so on) is what the table says.
 - Among a bowler's balls, one is blamed for a change in maidens only if the scorers disagree about a maiden there or later, before they next start an over on the same ball. It's blamed for its runs only if its own over is a maiden for one of them. It's always given a reason, and only reasons that the program finds to be true of it. This doesn't show that a listed ball was needed for the change, or that anything is listed. Finding the reasons, and lining up the two scorers' balls, are only tested.
@@ -72,8 +103,8 @@ For the traces, there are just two things:
 The proofs are about calls that return, so they don't rule out a crash, such as running out of memory.
 
 ## What's only tested
-- Reading the deliveries, which spellings are the same name, and which files are refused.
-- All printing. A separate scorer checks every line that `figures` prints for 2,000 innings. Another checks every line that `compare` prints, for 200 made-up innings and for 150 random tables and files.
-- The rest of the traces. On random tables and innings, each changed figure is listed, the old figure corrected by just the listed balls gives the new one, and each listed ball made a difference to a figure of that player's or is in a shared over. Earlier overs that both scorers have finished with make no difference to a maiden's trace.
+- Reading the deliveries and the matches, which spellings are the same name, and which files are refused as they're read.
+- All printing. A separate scorer checks every line that `figures` prints for 2,000 innings. Another checks every line that `compare` prints, for 200 made-up innings and for 150 random tables and files. A third checks every line of `results` and `compare --matches`, for 100 made-up matches, 200 random tables and leagues, and a match of 999 overs.
+- The rest of the traces. On random tables and innings, each changed figure is listed, the old figure corrected by just the listed balls gives the new one, and each listed ball made a difference to a figure of that player's or is in a shared over. Earlier overs that both scorers have finished with make no difference to a maiden's trace. Each changed player of the match is listed, and its balls account for all of the change in both players' points.
 - Made-up innings. On random tables, they could have happened, they stop on the ball that ends them, the bowler changes with each over, and the batters change ends.
 - The C scorecard, which runs in a sandbox. Its tests pin down its faults.
