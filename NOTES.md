@@ -1,7 +1,7 @@
 # Notes
 
 ## Open questions
-There are none.
+1. Should the card name a bowler whom the table doesn't credit? The ticket "Say how each batter was out" has `b Zara` for every `bowled`, `caught`, `lbw`, `stumped` and `hit_wicket`. But in a scorebook those words give Zara the wicket, and a table may list any of the five under `other_wickets`. Rule 3 outranks the ticket, so for just those wickets the card names no bowler. It never happens with tables/standard.csv.
 
 ## Rules that must always hold
 1. Batters' runs plus extras always equal the team's total.
@@ -13,9 +13,14 @@ There are none.
 7. Each match shares out exactly two points, and a side wins only with more runs than its opponent.
 8. Net run rate is worked from balls, so 4.3 overs is 27 of them.
 9. A changed player of the match is listed with balls that explain the whole change.
+10. Each wicket in an innings appears once on its card, beside the player who was out, and every other batter is `not out`.
+11. Saying how a batter was out changes no number on a card.
 
 ## Other rules
 - The new figures are printed, and no file of the game's is changed.
+- With Zara bowling, a dismissal is written on its own innings' card as `b Zara`, `caught b Zara`, `lbw b Zara`, `stumped b Zara`, `hit wicket b Zara`, `hit the ball twice`, `run out` or `obstructing the field`. The bowler is whoever bowled that delivery, even in a shared over. No fielder is named.
+- If the table doesn't give the bowler the wicket on that kind of delivery, the first five are just `bowled`, `caught`, `lbw`, `stumped` and `hit wicket`. The last three never name a bowler, even one whom the table credits.
+- Those words, or `not out`, start two spaces after the balls faced, in a column with no heading. No line ends in a space.
 - An over is six balls that count. A maiden is a whole over by one bowler who concedes nothing in it, so byes don't spoil one, and an over that bowlers share is nobody's.
 - Each innings has a best player, by points: 1 for a run, 10 for a maiden and 20 for a wicket, in both the old figures and the new. A tie goes to a batter before a bowler, and then to whoever appeared first.
 - Averages cover all the innings in a file, and are cut to two places and not rounded. One with nothing to divide by is `-` in the figures, and `none` in a comparison.
