@@ -2,7 +2,7 @@
 part proofs/scoring
 
 import ./counting { Rule, Table }
-import ./delivery { Delivery }
+import ./delivery { Delivery, Dismissal }
 import ./figures { Batting, Bowling, Effect, balls_per_over }
 
 // The players are in the order that they first appeared.
@@ -12,7 +12,8 @@ pub type Card {
   pub readonly balls: Int = 0,
   pub readonly batters: Map<Text, Batting> = Map(),
   pub readonly bowlers: Map<Text, Bowling> = Map(),
-  pub readonly effects: List<Effect> = [],  // one for each delivery
+  pub readonly dismissals: Map<Text, HowOut> = Map(),  // for each batter who was out
+  pub readonly effects: List<Effect> = [],             // one for each delivery
   over: Over = :not_started,
 }
   // **Batters' runs plus extras always equal the team's total.**
@@ -27,6 +28,11 @@ pub type Card {
         + (if @over.is_open_to(player) { @balls % 6 } else { 0 })
       <= (@bowlers.get(player)?.balls else 0)
   }
+
+pub data HowOut {
+  how: Dismissal,
+  credited_to: Text?,  // the delivery's bowler, if the table gives them the wicket
+}
 
 // A maiden is a whole over by one bowler that costs them no runs.
 type Over = not_started | maiden_so_far(bowler: Text) | not_a_maiden
@@ -317,6 +323,11 @@ fn Card.record(edit self, ball: Delivery, rule: Rule) {
   if effect.is_credited { bowling.wickets += 1 }
   if effect.ends_maiden { bowling.maidens += 1 }
 
-  if ball.wicket is some(wicket) { @batters.get_or_insert(wicket.player, Batting {}).outs += 1 }
+  if ball.wicket is some(wicket) {
+    @batters.get_or_insert(wicket.player, Batting {}).outs += 1
+    credited_to = if effect.is_credited { ball.bowler } else { none }
+    @dismissals[wicket.player] = HowOut { how: wicket.how, credited_to }
+  }
+
   @effects.push(effect)
 }

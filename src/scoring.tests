@@ -29,6 +29,13 @@ test "a stumping off a wide is the bowler's wicket, and a run-out isn't" {
   expect card.bowling("Zed") == Bowling { balls: 1, conceded: 2, wickets: 1 }
 }
 
+test "the card keeps how each batter was out, and whose wicket it was" {
+  card = card_of(["Zed,Ann,fair,1,run_out,Bob", "Yan,Ann,wide,0,stumped,", "Zed,Cy,fair,0,,"])
+  expect card.dismissals.keys() == ["Bob", "Ann"]
+  expect card.dismissals["Bob"] == HowOut { how: :run_out, credited_to: none }
+  expect card.dismissals["Ann"] == HowOut { how: :stumped, credited_to: "Yan" }
+}
+
 test "another table gives other figures" {
   // In many junior leagues, a wide is worth two runs and isn't bowled again.
   junior = Table.parse(
@@ -41,6 +48,7 @@ test "another table gives other figures" {
   expect (card.total, card.extras, card.balls) == (3, 2, 1)
   expect card.batting("Ann") == Batting { runs: 1, balls: 1, outs: 1 }
   expect card.bowling("Zed") == Bowling { balls: 1, conceded: 2 }
+  expect card.dismissals["Ann"] == HowOut { how: :stumped, credited_to: none }
 }
 
 fn maidens(rows: [Text]) -> List<Int> { card_of(rows).bowlers.map((_, bowling) => bowling.maidens) }
