@@ -1,7 +1,7 @@
 Innings 1: 8 for 1 in 1.3 overs
 
 Batter  Runs  Balls
-Ann        6      6  out
+Ann        6      6  run out
 Bob        0      3  not out
 Extras     2
 Total      8

@@ -2,13 +2,13 @@
 import unicode
 import ./award { best_player }
 import ./figures { average_text, overs_text }
-import ./scoring { Card }
+import ./scoring { Card, HowOut }
 import ./season { Season }
 
 pub fn innings_text(name: Str, card: Card) -> Text {
   var batting_rows: List<List<Text>> = [["Batter", "Runs", "Balls"]]
   for player, batting in card.batters {
-    status = if batting.outs > 0 { "out" } else { "not out" }
+    status = status_text(card.dismissals.get(player))
     batting_rows.push([player, "{batting.runs}", "{batting.balls}", status])
   }
 
@@ -35,6 +35,22 @@ pub fn innings_text(name: Str, card: Card) -> Text {
   }
 
   text
+}
+
+// In a scorebook, "b Zara" gives Zara the wicket. So it's left off one that isn't hers.
+fn status_text(dismissal: HowOut?) -> Text {
+  out = dismissal else return "not out"
+  credit = out.credited_to.map(bowler => " b {bowler}") else ""
+  match out.how {
+    :bowled => out.credited_to.map(bowler => "b {bowler}") else "bowled"
+    :caught => "caught{credit}"
+    :lbw => "lbw{credit}"
+    :stumped => "stumped{credit}"
+    :hit_wicket => "hit wicket{credit}"
+    :hit_twice => "hit the ball twice"
+    :run_out => "run out"
+    :obstructing => "obstructing the field"
+  }
 }
 
 pub fn season_text(season: Season) -> Text {

@@ -14,6 +14,16 @@ TABLE = Path(__file__).resolve().parent.parent / "tables" / "standard.csv"
 SEASON = ["--seed", "11", "--innings", "2000", "--overs", "50"]
 BOWLED_AGAIN = {"wide", "no_ball", "no_ball_bye"}
 BOWLERS_WICKETS = {"bowled", "caught", "lbw", "stumped", "hit_wicket"}
+SCOREBOOK = {
+    "bowled": "b {bowler}",
+    "caught": "caught b {bowler}",
+    "lbw": "lbw b {bowler}",
+    "stumped": "stumped b {bowler}",
+    "hit_wicket": "hit wicket b {bowler}",
+    "hit_twice": "hit the ball twice",
+    "run_out": "run out",
+    "obstructing": "obstructing the field",
+}
 
 
 def run(*arguments):
@@ -61,12 +71,14 @@ def bowling_line(name, b):
 def expected_lines(rows):
     all_batters, all_bowlers = defaultdict(Counter), defaultdict(Counter)
     for innings, balls in groupby(rows, key=lambda row: row["innings"]):
+        balls = list(balls)
         team, batters, bowlers = score(balls)
+        how_out = {ball["out"]: SCOREBOOK[ball["dismissal"]].format(**ball) for ball in balls if ball["dismissal"]}
         points = {}
         yield f"Innings {innings}: {team['total']} for {team['wickets']} in {overs(team['balls'])} overs"
         yield "Batter Runs Balls"
         for name, b in batters.items():
-            yield f"{name} {b['runs']} {b['balls']} {'out' if b['outs'] else 'not out'}"
+            yield f"{name} {b['runs']} {b['balls']} {how_out.get(name, 'not out')}"
             all_batters[name].update(b)
             points[name] = b["runs"]
         yield f"Extras {team['extras']}"
