@@ -1,6 +1,8 @@
+import random
 import ./counting { Table }
 import ./delivery { Dismissal }
-import ./samples { deliveries, standard_csv }
+import ./generator
+import ./samples { any_table, deliveries, standard_csv }
 import ./scoring { score }
 
 // Ann's line on the card, when Zed dismisses her and the table has these two cells for a fair ball.
@@ -24,4 +26,27 @@ test "a scorebook's words name the bowler only if the table gives them the wicke
 
   expect line_for(how, "{how.name},") == "Ann        0      1  {if_credited}"
   expect line_for(how, ",{how.name}") == "Ann        0      1  {if_not}"
+}
+
+test "each wicket is printed once, and no bowler is named for more than theirs" (seed: Int) {
+  var rng = random.new(seed)
+  counts = any_table(edit rng)
+  balls = generator.generate(counts, seed, 1, 20)[0].deliveries
+  card = score(balls, counts)
+  lines = innings_text("1", card).lines()
+  expect not lines.any(line => line.ends_with(" "))
+
+  // The words start two spaces past the heading's last column.
+  batting_lines = lines[3..3 + card.batters.size]
+  statuses = Map.of(batting_lines, line => ("{line.cut(' ').0}", "{line[lines[2].size + 2..]}"))
+  for player, status in statuses {
+    expect balls.count(ball => ball.wicket?.player == player)
+      == if status == "not out" { 0 } else { 1 }
+  }
+
+  expect statuses.count((_, status) => status != "not out")
+    == balls.count(ball => ball.wicket is not none)
+  for player, bowling in card.bowlers {
+    expect statuses.count((_, status) => status.ends_with("b {player}")) <= bowling.wickets
+  }
 }
