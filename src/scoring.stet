@@ -22,6 +22,12 @@ pub type Card {
   // Every ball of the innings is in some bowler's figures.
   claim @bowlers.values().sum(bowling => bowling.balls) == @balls
 
+  // A player has a dismissal exactly when they're among the batters and are counted as out.
+  claim every player: Text {
+    outs = @batters.get(player)?.outs else 0
+    outs >= 0 and @dismissals.has(player) == (outs > 0)
+  }
+
   // Nobody has more maidens than overs, even counting the balls so far of one that may become one.
   claim @balls >= 0 and every player: Text {
     6 * (@bowlers.get(player)?.maidens else 0)
@@ -110,6 +116,24 @@ pub fn score(deliveries: [Delivery], counts: Table) -> Card {
 
   claim result.wickets() == deliveries.count(ball => ball.wicket is not none)
 
+  // **Each wicket is beside the player who was out,** and nobody else has one.
+  claim every player: Text {
+    result.dismissals.has(player) == deliveries.any(ball => dismisses(player, ball))
+  }
+
+  claim every player: Text {
+    if result.dismissals.get(player) is some(out) {
+      deliveries.any(ball => is_how_out(out, player, ball, counts.rule(ball.kind)))
+    }
+  }
+
+  // No bowler is named beside a batter while their own figures show no wicket.
+  claim every player: Text {
+    if result.dismissals.get(player)?.credited_to is some(bowler) {
+      result.bowling(bowler).wickets > 0
+    }
+  }
+
   // What a trace says that a ball now does is what the table says.
   claim every at, ball in deliveries {
     is_effect_of(result.effects[at], ball, counts.rule(ball.kind))
@@ -141,6 +165,13 @@ pub fn score(deliveries: [Delivery], counts: Table) -> Card {
     invariant every player: Text {
       card.bowling(player).conceded
         == deliveries[..at].sum(each => charge_due(player, each, counts.rule(each.kind)))
+    }
+
+    // Likewise.
+    invariant every player: Text {
+      card.bowling(player).wickets == deliveries[..at].count(
+        each => each.bowler == player and is_bowlers_wicket(each, counts.rule(each.kind))
+      )
     }
 
     // The maidens so far are right, and `over` knows who can still have the next.
@@ -211,6 +242,15 @@ spec fn dismisses(player: Str, ball: Delivery) -> Bool {
   ball.wicket is some(wicket) and wicket.player == player
 }
 
+// The bowler is that delivery's, and is named exactly when the table gives them the wicket.
+spec fn is_how_out(out: HowOut, player: Str, ball: Delivery, rule: Rule) -> Bool {
+  ball.wicket is some(wicket)
+    and wicket.player == player
+    and out.how == wicket.how
+    and (out.credited_to is not none) == is_bowlers_wicket(ball, rule)
+    and (out.credited_to is none or out.credited_to == ball.bowler)
+}
+
 spec fn is_effect_of(effect: Effect, ball: Delivery, rule: Rule) -> Bool {
   effect.runs == runs_due(ball.batter, ball, rule)
     and effect.runs + effect.extras == ball.runs + rule.penalty
@@ -279,6 +319,14 @@ fn Card.record(edit self, ball: Delivery, rule: Rule) {
       + if ball.wicket is none { 0 } else { 1 }
   claim every player: Text {
     is_charged(player, (old self).bowling(player), @bowling(player), ball, rule)
+  }
+
+  claim every player: Text {
+    if dismisses(player, ball) {
+      @dismissals.get(player) is some(out) and is_how_out(out, player, ball, rule)
+    } else {
+      @dismissals.get(player) == (old @dismissals).get(player)
+    }
   }
 
   // An over ends on its sixth ball, and is then a maiden for whoever it was still open to.
