@@ -25,6 +25,28 @@ Building needs a C compiler. Keep the folder cricket.foreign beside the program.
     # What changed, including the players of those matches. This works for made-up innings too.
     tmp/cricket compare examples/league.csv --table tables/standard.csv --matches examples/league.matches.csv
 
+A card from `figures` says how each batter was out:
+
+    Innings 1: 13 for 5 in 1.4 overs
+
+    Batter  Runs  Balls
+    Ann        4      2  b Zara
+    Cat        1      2  lbw b Yusuf
+    Bob        6      2  caught b Zara
+    Dev        0      1  not out
+    Eve        0      1  stumped b Yusuf
+    Flo        2      2  hit wicket b Yusuf
+    Extras     0
+    Total     13
+
+    Bowler  Overs  Maidens  Runs  Wickets
+    Zara      1.0        0    11        2
+    Yusuf     0.4        0     2        3
+
+    Best player: Yusuf, with 60 points
+
+The other dismissals are `hit the ball twice`, `run out` and `obstructing the field`. A bowler is named only for a wicket that the table gives them, so with a table that doesn't, Ann is just `bowled` and Bob `caught`.
+
 `compare --summary` only counts the changes. Without it, they look like this:
 
     Maidens by Zara: 0 -> 1
@@ -73,6 +95,7 @@ For the new scorecard of an innings, with any table and any deliveries:
 - A delivery that must be bowled again adds no ball to the team's overs or the bowler's, and every other adds one. An over ends on its sixth ball that counts, and on no other.
 - A bowler is credited with exactly the dismissals that the table gives the bowler.
 - Each batter's runs and balls faced, and the runs that each bowler concedes, are exactly those that the table gives them. The outs are those that the deliveries name.
+- The card holds a dismissal for each player whom a delivery names as out, and for nobody else, and they're among its batters. It's the dismissal of a delivery that names them, and is credited to that delivery's bowler exactly when the table says so. Putting it into words, and that a file can't have a player out twice in an innings, are only tested.
 - A bowler's maidens are exactly the finished overs that they bowled alone and conceded nothing in. Nobody has more maidens than overs.
 - No batter or bowler has more points than the best player. A tie goes to the first of them on the card, with batters before bowlers. Who is on the card, in what order, and that nobody is on both sides, are only tested.
 
@@ -104,7 +127,7 @@ The proofs are about calls that return, so they don't rule out a crash, such as 
 
 ## What's only tested
 - Reading the deliveries and the matches, which spellings are the same name, and which files are refused as they're read.
-- All printing. A separate scorer checks every line that `figures` prints for 2,000 innings. Another checks every line that `compare` prints, for 200 made-up innings and for 150 random tables and files. A third checks every line of `results` and `compare --matches`, for 100 made-up matches, 200 random tables and leagues, and a match of 999 overs.
+- All printing. A separate scorer checks every line that `figures` prints for 2,000 innings. On random tables, each wicket is printed once, beside the player who was out, and no bowler is named for more wickets than they're credited with. Another scorer checks every line that `compare` prints, for 200 made-up innings and for 150 random tables and files. A third checks every line of `results` and `compare --matches`, for 100 made-up matches, 200 random tables and leagues, and a match of 999 overs.
 - The rest of the traces. On random tables and innings, each changed figure is listed, the old figure corrected by just the listed balls gives the new one, and each listed ball made a difference to a figure of that player's or is in a shared over. Earlier overs that both scorers have finished with make no difference to a maiden's trace. Each changed player of the match is listed, and its balls account for all of the change in both players' points.
 - Made-up innings. On random tables, they could have happened, they stop on the ball that ends them, the bowler changes with each over, and the batters change ends.
 - The C scorecard, which runs in a sandbox. Its tests pin down its faults.
