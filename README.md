@@ -90,40 +90,41 @@ They're CSV as well, like examples/league.matches.csv, with a row for each limit
 NOTES.md has the rules for results, the player of the match and the standings, and lists the mistakes that are refused.
 
 ## What's proved
+The proofs cover working out the figures. Reading the files, passing each innings and match to the proved code once, and printing the answers are only tested. So is who is listed on a card, and in what order. The proofs don't rule out a crash, such as running out of memory.
+
 For the new scorecard of an innings, with any table and any deliveries:
 - Batters' runs plus extras equal the team's total, which is all the runs and penalties.
 - A delivery that must be bowled again adds no ball to the team's overs or the bowler's, and every other adds one. An over ends on its sixth ball that counts, and on no other.
 - A bowler is credited with exactly the dismissals that the table gives the bowler.
-- Each batter's runs and balls faced, and the runs that each bowler concedes, are exactly those that the table gives them. The outs are those that the deliveries name.
-- The card holds a dismissal for each player whom a delivery names as out, and for nobody else, and they're among its batters. It's the dismissal of a delivery that names them, and is credited to that delivery's bowler exactly when the table says so. Putting it into words, and that a file can't have a player out twice in an innings, are only tested.
+- Each batter's runs and balls faced, and the runs that each bowler concedes, are exactly those that the table gives them.
+- A batter is out exactly when a delivery dismisses them. The card records how, and credits that delivery's bowler exactly when the table says so. The printed words, such as `b Zara`, are only tested, and so is refusing a file that has a batter out twice in an innings.
 - A bowler's maidens are exactly the finished overs that they bowled alone and conceded nothing in. Nobody has more maidens than overs.
-- No batter or bowler has more points than the best player. A tie goes to the first of them on the card, with batters before bowlers. Who is on the card, in what order, and that nobody is on both sides, are only tested.
+- No batter or bowler has more points than the best player. A tie goes to the first of them on the card, with batters before bowlers. That nobody both bats and bowls in an innings is only tested.
 
-For the table:
-- A delivery is scored by the row that names its kind.
-- A row that's accepted is taken as its cells say, and a dismissal is the bowler's only if it's in `bowler_wickets`. Splitting the file into rows and cells, and collecting the rows, is only tested. That there's one row for each kind is checked whenever a table is read.
+For the table, once its cells have been read:
+- A delivery is scored by the row that names its kind. That there's one row for each kind is checked whenever a table is read.
+- A row that's accepted is taken as its cells say, and a dismissal is the bowler's only if it's in `bowler_wickets`. Collecting the rows into the table is only tested.
 
 Across innings:
-- A season starts from nothing, and adding an innings adds exactly each player's runs, balls faced, outs, balls bowled, runs conceded, wickets and maidens. That the commands add each innings once is only tested.
+- A season starts from nothing. Each innings adds exactly its own runs, balls faced, outs, balls bowled, runs conceded, wickets and maidens to each player's.
 - All four new averages are the true ratio cut to two places, and are missing only when there's nothing to divide by. An economy rate takes each ball as a sixth of an over, and 27 balls are written as 4.3.
 
-For a match, once its row has been read:
+For a match, once its row has been read and its innings found:
 - Its scores are those that the deliveries and the table give. It has a result exactly when its second innings is finished.
 - A side wins only with more runs than its opponent, and a tie needs equal totals. The margin is the difference in runs, or the wickets that were left before the winning ball, and is at least 1.
-- It's refused exactly when a delivery comes after its innings is finished, or a player is among the batters on both cards, or the bowlers on both. What the message names is only tested.
-- Given two cards, nobody on them has more points over both than the player who's picked, whose points are exact. A match with no result has no player. Who gets a tie, and that a match's player is picked from its own two cards, are only tested.
+- It's refused exactly when a delivery comes after its innings is finished, or a player is a batter on both cards, or a bowler on both.
+- The player who's picked from two cards has the most points over both, and those points are exact. A match with no result has no player. That every other match has one, picked from its own two cards, is only tested, and so is who gets a tie.
 
 For the standings:
-- They start empty, and each match adds exactly two points, between its own two sides. A win is worth two, and a tie or no result one. That `results` adds each match once is only tested.
-- A match with a result adds exactly its runs and balls to both sides' net run rates, and one with no result adds none. A side that's all out counts its full overs, unless it won its chase on that ball.
-- Net run rate is the exact fraction from those runs and balls, with each ball a sixth of an over, and is missing only when either part has no balls. It's rounded to the nearest thousandth, with halves away from zero. Its sign and `-` are printing, which is only tested.
-- Two sides are compared by points and then by exact net run rate, with a missing one as zero. Sorting them by that, with ties in order of first mention, is only tested.
+- They start empty, and each match adds exactly two points, between its own two sides. A win is worth two, and a tie or no result one.
+- A match with a result adds exactly its runs and balls to both sides' totals for net run rate, and one with no result adds none. A side that's all out counts its full overs, unless it won its chase on that ball.
+- The formula for net run rate is exact, with each ball a sixth of an over. It gives no rate only when there are no balls faced, or none bowled. A rate is rounded to the nearest thousandth, with halves away from zero.
+- One side ranks above another on points, and then on exact net run rate, with a missing one as zero.
+- Putting the standings together from these is only tested: that each row has its own side's points and net run rate, and that the rows are in order.
 
-For the traces, there are just two things:
+For the traces in `compare`, there are just two things:
 - What the new scorer records for each ball (its runs, whether it counts, whether it ends a maiden, and so on) is what the table says.
-- Among a bowler's balls, one is blamed for a change in maidens only if the scorers disagree about a maiden there or later, before they next start an over on the same ball. It's blamed for its runs only if its own over is a maiden for one of them. It's always given a reason, and only reasons that the program finds to be true of it. This doesn't show that a listed ball was needed for the change, or that anything is listed. Finding the reasons, and lining up the two scorers' balls, are only tested.
-
-The proofs are about calls that return, so they don't rule out a crash, such as running out of memory.
+- A bowler's ball is blamed for a change in maidens only if the two scorers disagree about a maiden there or later, before they next start an over together. Its runs are blamed only if its own over is a maiden for one of them. That the reasons given are right, that no ball is left out, and that the two scorers' balls are lined up properly, are only tested. A listed ball may not have been needed for the change.
 
 ## What's only tested
 - Reading the deliveries and the matches, which spellings are the same name, and which files are refused as they're read.
