@@ -19,3 +19,32 @@ None of these breaks NOTES.md, and most follow from a rule in it. But each could
 6. **Putting right just the listed balls doesn't always mend the old count of maidens.** Z's overs `w100000`, `00000w0` and `000001` give "1 -> 0", and only the first wide is listed. Delete it, and it's still "1 -> 0", as the second wide now makes another false maiden.
 7. **A card's words and its bowling figures can seem to disagree,** which bears on NOTES.md's open question. Take a table with `run_out` under `bowler_wickets` and `bowled` under `other_wickets`. The card shows `bowled` and `run out` and names no bowler, though Z has one wicket.
 8. **Namesakes are one player.** If each side has a batter called Ann, `results` refuses the file, and `figures` adds them into one average.
+
+## 2027-01-09, at 2fbdf1f
+**Two bugs were found.** Neither puts a wrong number on a card.
+
+### What was tried
+- **Deliveries as the old game would record them,** with the bowler changing after six balls by the old count. Made-up innings never do this.
+- **All three files rewritten,** with shuffled columns, padding and quotes, for 400 random tables and made-up leagues. No output changed, and `compare --seed` always matched `compare` on what `generate` printed. Also unnamed columns, files with only a heading, direction marks, and players called `Total` or `not out`.
+- **Standings:** 100 leagues of up to 300 sides with many ties, against exact fractions.
+- **The command and the C module's process:** extreme seeds and overs, closed standard streams, a linked or renamed program, a pause of 70 seconds, and the process killed part-way. That last says so and exits with 101, a code that README.md doesn't list.
+- **Size:** `compare` on 400,000 players, 200,000 innings, 100,000 matches, and 100,000 overs out of step. Each took under 9 seconds.
+
+### Bugs
+Both use tables/standard.csv.
+1. **A lost maiden's trace leaves out the wide that lost it.**
+   - Input: `compare` on one innings, all to Ann, in which Z bowls `w00000`, Y `444444`, Z `000000` and Y `444444`. Here `w` is `wide,0`, on line 2, and a digit is a `fair` ball's runs. These are four whole overs to the old game, which counts a wide as a ball.
+   - Right answer: line 2 is among the balls under "Maidens by Z: 1 -> 0". Rule 6 lists a figure "with the balls that changed it", and Z's own wide is the only ball that the two scorers count differently. Write `fair,1` there, or bowl it again, and no maiden changes. NOTES.md also traces back to where both scorers last started an over of that bowler's on the same ball. That's line 2, since the new scorer has line 14 as ball 1.6.
+   - What it did: it listed only lines 14 to 19, Z's six dot balls, as "in an over that bowlers shared". In 1,000 made-up innings with the bowlers changed by the old count, 201 counts of maidens fell, and not one of those traces named a wide. Where the wide is another bowler's, see gap 9.
+2. **Spaces in the heading get a good file refused, if it has two unnamed columns,** as a spreadsheet may leave.
+   - Input: `figures` on the heading `innings, bowler, batter, delivery, runs, dismissal, out, , ` and the row `1, Z, Ann, fair, 4, , , , `. Each ends in a space.
+   - Right answer: Ann's card, with 4 runs. NOTES.md says that spaces around a cell are ignored, "in the heading too", and the same file is scored once its spaces are removed.
+   - What it did: it exited with 1 and "two columns have the same name, on line 1". The table and the matches are refused likewise.
+
+### More gaps, for the owner to decide
+Each follows from NOTES.md, but could mislead or stop a user.
+
+9. **If the game's files end overs by the old count, one wide upsets the rest of the innings.** Every later change of bowler falls inside a new over, until the wides add up to six. So Z's `w00000` and then Y's `000000` cost Y a maiden, and rule 6 keeps Z's wide out of Y's trace. A chase that used all its overs is also left short: in a one-over match, `666666` against `w00000` is "no result", with a point each. Nothing warns of either. Does the game record its deliveries like this?
+10. **`compare` can miss changed runs and wickets,** since it traces only averages, maidens and awards, though rule 6 says "every figure". If Z has one batter bowled and another run out, for no runs, Z's wickets go from 2 to 1 and every count in the summary is 0. With `1w11111`, Ann's runs go from 7 to 6, and nothing is listed for her.
+11. **A side that's a player short can't be all out,** as `wickets` is the same for both sides. In a match of 2 overs and 10 wickets, a side of ten that's bowled out for 0, chasing 72, gets "no result" and a point.
+12. **An invisible direction mark in a name gets the file refused,** as a control character, though other invisible characters are ignored. U+200E and U+200F often come with a pasted Arabic, Urdu or Hebrew name.
