@@ -52,6 +52,27 @@ pub fn dots(count: Size, bowler: Str = "Zed") -> List<Text> {
   List.filled(count, "{bowler},Ann,fair,0,,")
 }
 
+// Rows for spells such as "Z:w00 Y:4b", all to Ann. A digit is a fair ball's runs, w is a wide, n a
+// no-ball and b a bye.
+pub fn spells(text: Str) -> List<Text> {
+  var rows = List<Text>()
+  for spell in text.words() {
+    (bowler, some(balls)) = spell.cut(':') else panic("a spell begins with its bowler")
+    for ball in balls.chars {
+      cells = match ball {
+        'w' => "wide,0"
+        'n' => "no_ball,0"
+        'b' => "bye,1"
+        else => "fair,{ball}"
+      }
+
+      rows.push("{bowler},Ann,{cells},,")
+    }
+  }
+
+  rows
+}
+
 pub fn replay_of(rows: [Text]) -> Replay {
   Replay.of(Innings { name: "1", deliveries: deliveries(rows) }, standard_table())
 }
