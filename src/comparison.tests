@@ -27,6 +27,26 @@ fn any_innings(edit rng: random.Rng, name: Str) -> Innings {
   Innings { name, deliveries }
 }
 
+// The same deliveries as the old game would record them, with a new bowler after every six that
+// aren't no-balls.
+fn by_old_count(edit rng: random.Rng, innings: Innings) -> Innings {
+  var deliveries = List<Delivery>(), counted = 0, turn = 0
+  for ball in innings.deliveries {
+    deliveries.push(Delivery { ..ball, bowler: ["Zed", "Yan", "Xi"][turn % 3] })
+    if ball.kind is :no_ball | :no_ball_bye { continue }
+    counted += 1
+    if counted % 6 == 0 { turn += rng.between(1, 2) }
+  }
+
+  Innings { name: innings.name, deliveries }
+}
+
+// Its bowlers change either at any time or by the old count.
+fn any_recorded_innings(edit rng: random.Rng, name: Str) -> Innings {
+  innings = any_innings(edit rng, name)
+  if rng.chance(0.5) { innings } else { by_old_count(edit rng, innings) }
+}
+
 // Cuts the innings into overs, and looks at each whole one.
 fn model_maidens(player: Str, deliveries: [Delivery], counts: Table) -> Int {
   var maidens = 0, over = List<Delivery>()
@@ -192,8 +212,8 @@ fn cut_after(balls: [Ball], is_last: fn(Ball) -> Bool) -> List<List<Ball>> {
   parts
 }
 
-// The lines and reasons that NOTES.md says to list for a change in one bowler's maidens.
-fn model_maiden_causes(balls: [Ball]) -> List<Text> {
+// Each line of one bowler's that NOTES.md says to list for a change in their maidens, and why.
+fn model_own_causes(balls: [Ball]) -> Map<Int, Text> {
   var in_maidens = cut_after(balls, ball => ball.before.ends_over)
     .filter(over => over.any(ball => ball.before.ends_maiden))
     .flat_map(over => over)
@@ -202,7 +222,7 @@ fn model_maiden_causes(balls: [Ball]) -> List<Text> {
     if over.any(ball => ball.after.ends_maiden) { in_maidens.extend(over) }
   }
 
-  var listed = List<Text>()
+  var listed = Map<Int, Text>()
   last_balls = balls.chunks_by(ball => ball.balls_before / 6).map(over => over[over.size - 1])
   for spell in cut_after(balls, ball => ball.before.ends_over and last_balls.has(ball)) {
     last =
@@ -216,21 +236,78 @@ fn model_maiden_causes(balls: [Ball]) -> List<Text> {
       if ball.before.advances_over != ball.after.advances_over { reasons.add(" counted") }
       if ball.is_in_shared_over { reasons.add(" shared_over") }
       if ball.before.ends_maiden != ball.after.ends_maiden { reasons.add(" maiden") }
-      if not reasons.is_empty() { listed.push("{ball.delivery.line}{reasons}") }
+      if not reasons.is_empty() { listed[ball.delivery.line] = reasons }
     }
   }
 
   listed
 }
 
+fn is_miscounted(ball: Ball) -> Bool { ball.before.advances_over != ball.after.advances_over }
+
+// The lines that NOTES.md adds to those, for the takeovers in their overs.
+fn model_takeover_lines(replay: Replay, player: Str) -> Set<Int> {
+  if replay.before.bowlers.get(player)?.maidens == replay.after.bowlers.get(player)?.maidens {
+    return Set()
+  }
+
+  balls = replay.balls
+  own = model_own_causes(balls.filter(ball => ball.delivery.bowler == player))
+  overs = balls.filter(ball => own.has(ball.delivery.line)).map(ball => ball.balls_before / 6)
+  old_ends = balls.filter(ball => ball.before.advances_over).chunks(6).filter_map(six => six.get(5))
+  var lines = Set<Int>()
+  for at in 1..balls.size {
+    over = balls[at].balls_before / 6
+    is_takeover = balls[at].delivery.bowler != balls[at - 1].delivery.bowler
+      and balls[at - 1].balls_before / 6 == over
+    if not (is_takeover and overs.has(over) and old_ends.has(balls[at - 1])) { continue }
+    for ball in reverse balls[..at] {
+      if ball.after.ends_over and old_ends.has(ball) { break }
+      if is_miscounted(ball) { lines.add(ball.delivery.line) }
+    }
+  }
+
+  lines
+}
+
+fn model_maiden_causes(replay: Replay, player: Str) -> List<Text> {
+  own = model_own_causes(replay.balls.filter(ball => ball.delivery.bowler == player))
+  added = model_takeover_lines(replay, player)
+  replay.balls.map(ball => ball.delivery.line).filter_map(line => {
+    if own.get(line) is some(reasons) { return "{line}{reasons}" }
+    if added.has(line) { "{line} counted" } else { none }
+  })
+}
+
 test "a change in maidens lists the balls that had a part in it, and no others" (seed: Int) {
   var rng = random.new(seed)
   counts = any_table(edit rng)
-  for _ in 0..5 {
-    replay = Replay.of(any_innings(edit rng, "1"), counts)
+  for _ in 0..10 {
+    replay = Replay.of(any_recorded_innings(edit rng, "1"), counts)
     for change in maiden_changes(replay) {
-      bowled = replay.balls.filter(ball => ball.delivery.bowler == change.player)
-      expect outline(change.causes) == model_maiden_causes(bowled)
+      expect outline(change.causes) == model_maiden_causes(replay, change.player)
+    }
+  }
+}
+
+// These overs were whole when they were bowled, so only a miscount can make one shared. It takes
+// six that err the same way, or two that err in opposite ways, to put the counts back in step.
+test "a maiden that's lost to miscounted deliveries names each of them" (seed: Int) {
+  var rng = random.new(seed)
+  counts = any_table(edit rng)
+  for _ in 0..10 {
+    replay = Replay.of(by_old_count(edit rng, any_innings(edit rng, "1")), counts)
+    for change in maiden_changes(replay) {
+      named = change.causes.filter(cause => cause.reasons.has(:counted)).map(cause => cause.ball)
+      for at, ball in replay.balls {
+        is_lost = ball.before.ends_maiden and not ball.after.ends_maiden
+        if not is_lost or ball.delivery.bowler != change.player { continue }
+        miscounted = replay.balls[..at + 1].filter(earlier => is_miscounted(earlier))
+        ways = Set.of(miscounted.map(earlier => earlier.after.advances_over))
+        if miscounted.size < 6 and ways.size == 1 {
+          expect miscounted.all(earlier => named.has(earlier))
+        }
+      }
     }
   }
 }
@@ -283,6 +360,9 @@ fn lists_each_ball_once(causes: [Cause]) -> Bool {
   places.is_sorted()
     and Set.of(places).size == places.size
     and causes.all(cause => not cause.reasons.is_empty())
+    and causes.all(
+      cause => Set.of(cause.reasons.map(reason => reason.name)).size == cause.reasons.size
+    )
 }
 
 test "an average only blames balls that moved a figure that it's worked out from" (seed: Int) {
@@ -298,21 +378,36 @@ test "an average only blames balls that moved a figure that it's worked out from
   }
 }
 
+fn takeover_lines(replays: [Replay], players: [Text]) -> Set<Int> {
+  var lines = Set<Int>()
+  for replay in replays {
+    for player in players { lines.add_all(model_takeover_lines(replay, player)) }
+  }
+
+  lines
+}
+
+fn counted_lines(causes: [Cause]) -> Set<Int> {
+  Set.of(causes.filter(cause => cause.reasons.has(:counted)).map(cause => cause.ball.delivery.line))
+}
+
 test "an award only blames balls that moved the old winner's points or the new one's" (seed: Int) {
   var rng = random.new(seed)
   counts = any_table(edit rng)
-  for _ in 0..5 {
-    replay = Replay.of(any_innings(edit rng, "1"), counts)
+  for _ in 0..10 {
+    replay = Replay.of(any_recorded_innings(edit rng, "1"), counts)
     change = award_change(replay) else continue
     winners = [change.before, change.after]
     maiden_causes = maiden_changes(replay)
       .filter(maidens => winners.has(maidens.player))
       .flat_map(maidens => maidens.causes)
 
-    expect lists_each_ball_once(change.causes)
+    added = takeover_lines([replay], winners)
+    expect lists_each_ball_once(change.causes) and counted_lines(change.causes).has_all(added)
     for cause in change.causes {
       for reason in cause.reasons {
         expect winners.any(player => moves_figure(player, cause, reason))
+          or (reason == :counted and added.has(cause.ball.delivery.line))
         expect reason is :runs | :credited
           or maiden_causes.any(other => other.ball == cause.ball and other.reasons.has(reason))
       }
@@ -378,7 +473,12 @@ test "every changed player of the match is listed, and its balls explain both pl
     expect old_match_points(replays, player) + gain == new_match_points(replays, player)
   }
 
+  added = takeover_lines(replays, winners)
+  expect counted_lines(change.causes).has_all(added)
   for cause in change.causes {
-    expect cause.reasons.all(reason => winners.any(player => moves_figure(player, cause, reason)))
+    for reason in cause.reasons {
+      expect winners.any(player => moves_figure(player, cause, reason))
+        or (reason == :counted and added.has(cause.ball.delivery.line))
+    }
   }
 }

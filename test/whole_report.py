@@ -103,11 +103,28 @@ def mark_overs(balls):
             ball.shared = len({each.bowler for each in over}) > 1
             counted += ball.by["new"]["counted"]
             ball.by["new"]["sixtieths"] = 10 * ball.by["new"]["counted"]
+    mark_takeovers(balls)
     for bowled in grouped(balls, lambda ball: ball.bowler).values():
         for ball in cut_into_overs(bowled, "old")[-1]:
             ball.tenth = ball.by["old"]["counted"]
         for ball in bowled:
             ball.by["old"]["sixtieths"] = (6 if ball.tenth else 10) * ball.by["old"]["counted"]
+
+
+def mark_takeovers(balls):
+    """Gives each ball the miscounted deliveries behind any takeover by the old count in its over."""
+    old_ends = {ball.line for ball in [each for each in balls if each.by["old"]["counted"]][5::6]}
+    for over in grouped(balls, lambda ball: ball.over).values():
+        behind = []
+        for last, following in zip(over, over[1:]):
+            if last.line in old_ends and last.bowler != following.bowler:
+                for ball in reversed([each for each in balls if each.line < following.line]):
+                    if ball.line in old_ends and ball.by["new"]["ends_over"]:
+                        break
+                    if reason_text(ball, "counted"):
+                        behind.append(ball)
+        for ball in over:
+            ball.behind_takeovers = behind
 
 
 def total(balls, scorer, figure):
@@ -139,7 +156,7 @@ def cause_lines(suspects):
     for _, pairs in sorted(grouped(suspects, lambda pair: pair[0].line).items()):
         ball = pairs[0][0]
         texts = filter(None, (reason_text(ball, each) for _, reasons in pairs for each in reasons))
-        if text := "; ".join(texts):
+        if text := "; ".join(dict.fromkeys(texts)):
             wicket = f", {ball.out} {ball.dismissal}" if ball.dismissal else ""
             yield (
                 f"    line {ball.line}, innings {ball.innings}, ball {ball.number}, "
@@ -159,7 +176,7 @@ def maiden_suspects(bowled):
                 since_in_step = []
             if ball.by["old"]["ends_over"] and ball is last_in_over[ball.over]:
                 since_in_step = []
-    return suspects
+    return suspects + [(each, ["counted"]) for ball, _ in suspects for each in ball.behind_takeovers]
 
 
 def sides(balls):
@@ -294,13 +311,16 @@ def any_table(rng):
     return "\n".join([STANDARD.read_text().splitlines()[0], *map(",".join, rows)]) + "\n"
 
 
-def any_deliveries(rng):
-    """It's mostly dot balls, so that there are maidens, and the bowler can change at any time."""
+def any_deliveries(rng, by_old_count=False):
+    """It's mostly dot balls, so that there are maidens, and the bowler can change at any time.
+
+    With `by_old_count`, the bowler also changes whenever the old game would end an over.
+    """
     lines = ["innings,bowler,batter,delivery,runs,dismissal,out"]
     teams = [[f"{side}{number}" for number in range(11)] for side in "AB"]
     for innings in rng.sample(range(100), rng.choice([1, 2, 12])):
         batting, bowling = (list(team) for team in rng.sample(teams, 2))
-        bowler = bowling[0]
+        bowler, counted = bowling[0], 0
         for _ in range(rng.randint(1, 60)):
             if rng.random() < 0.06:
                 bowler = rng.choice(bowling[:3])
@@ -313,15 +333,19 @@ def any_deliveries(rng):
                 out = rng.choice([batter, other]) if how == "run_out" else batter
                 batting.remove(out)
             lines.append(f"no{innings},{bowler},{batter},{kind},{runs},{how},{out}")
+            if by_old_count and not kind.startswith("no_ball"):
+                counted += 1
+                if counted % 6 == 0:
+                    bowler = rng.choice([other for other in bowling[:3] if other != bowler])
     return "\n".join(lines) + "\n"
 
 
 if __name__ == "__main__":
     season = run("generate", "--table", STANDARD, "--seed", "5", "--innings", "200")
     seen = check("a made-up season", season, STANDARD.read_text())
-    for seed in range(150):
+    for seed in range(300):
         rng = random.Random(seed)
-        seen += check(f"seed {seed}", any_deliveries(rng), any_table(rng))
+        seen += check(f"seed {seed}", any_deliveries(rng, by_old_count=seed >= 150), any_table(rng))
 
     # The old scorer counts every ball as faced and every wicket as the bowler's, so those only go one way.
     for wording in [
