@@ -9,12 +9,13 @@
 3. A bowler is credited with a dismissal only when the supplied table says so.
 4. Runs go to, and count against, the player that the table says, and nobody else.
 5. 4.3 overs is 27 balls, in every sum and every average.
-6. Every figure that changed is listed with the balls that changed it, and those balls explain all of the change. A ball is listed only for something that the two scorers count differently, in a figure of the player concerned.
+6. Every figure that changed is listed with the balls that changed it, and those balls explain all of the change. A ball is listed only for something that the two scorers count differently, in a figure of the player concerned or in the count of an over that they shared.
 7. Each match shares out exactly two points, and a side wins only with more runs than its opponent.
 8. Net run rate is worked from balls, so 4.3 overs is 27 of them.
 9. A changed player of the match is listed with balls that explain the whole change.
 10. Each wicket in an innings appears once on its card, beside the player who was out, and every other batter is `not out`.
 11. Saying how a batter was out changes no number on a card.
+12. When a miscounted delivery makes a bowler's over a shared one, and so changes their maidens, the trace names that delivery.
 
 ## Other rules
 - The new figures are printed, and no file of the game's is changed.
@@ -26,7 +27,9 @@
 - Averages cover all the innings in a file, and are cut to two places and not rounded. One with nothing to divide by is `-` in the figures, and `none` in a comparison.
 - The averages that are compared are the batting average, strike rate, bowling average and economy rate. One is listed only if its two places change.
 - Maidens are listed only if a bowler's count for an innings changes, so not if they lose one and gain another. The balls given are each that ends a maiden for only one scorer, and those before it, back to where both scorers last started an over of that bowler's on the same ball, that only one counts or that are in a shared over. All of those are given, even if fewer would have been enough to change the maiden. A ball is blamed for its runs only if its own over is a maiden for one of the scorers.
-- An award that changes is listed with the balls that changed the old winner's points or the new one's.
+- If one of those balls is in a shared over, and a bowler took over during that over straight after the old count for the whole innings ended one, the trace also has each delivery before that takeover that only one scorer counts toward the over, whoever bowled it. They go back to where both counts last ended an over on the same ball, or to the start of the innings, and are listed only as `no longer advances the over` or `now advances the over`. Any other takeover adds nothing, even one with just a no-ball in between.
+- An award that changes is listed with the balls that changed the old winner's points or the new one's, which include all those in the traces of their maidens.
+- A trace is in line order, with each ball once and each of its reasons once.
 - A ball is named as in a commentary, so the first over runs from 0.1 to 0.6. One that's bowled again shares its number with the next, and the line number tells them apart. For made-up innings, that's the line in what `generate` prints.
 - The old scorecard never reads the table, so it always gives one run for a wide or a no-ball. Both scorers get the same deliveries, and made-up overs end when the table says.
 - Spaces and tabs around a cell are ignored, in the heading too.

@@ -128,7 +128,7 @@ For the traces in `compare`, there are just two things:
 
 ## What's only tested
 - Reading the deliveries and the matches, which spellings are the same name, and which files are refused as they're read.
-- All printing. A separate scorer checks every line that `figures` prints for 2,000 innings. On random tables, each wicket is printed once, beside the player who was out, and no bowler is named for more wickets than they're credited with. Another scorer checks every line that `compare` prints, for 200 made-up innings and for 150 random tables and files. A third checks every line of `results` and `compare --matches`, for 100 made-up matches, 200 random tables and leagues, and a match of 999 overs.
-- The rest of the traces. On random tables and innings, each changed figure is listed, the old figure corrected by just the listed balls gives the new one, and each listed ball made a difference to a figure of that player's or is in a shared over. Earlier overs that both scorers have finished with make no difference to a maiden's trace. Each changed player of the match is listed, and its balls account for all of the change in both players' points.
+- All printing. A separate scorer checks every line that `figures` prints for 2,000 innings. On random tables, each wicket is printed once, beside the player who was out, and no bowler is named for more wickets than they're credited with. Another scorer checks every line that `compare` prints, for 200 made-up innings and for 300 random tables and files, half of them with overs ended by the old count. A third checks every line of `results` and `compare --matches`, for 100 made-up matches, 200 random tables and leagues, and a match of 999 overs.
+- The rest of the traces. On random tables and innings, each changed figure is listed, the old figure corrected by just the listed balls gives the new one, and each listed ball made a difference to a figure of that player's, is in a shared over or was miscounted before a takeover in one. Where bowlers change by the old count, a lost maiden's trace names the miscounted deliveries behind it. Earlier overs that both scorers have finished with make no difference to a maiden's trace. Each changed player of the match is listed, and its balls account for all of the change in both players' points.
 - Made-up innings. On random tables, they could have happened, they stop on the ball that ends them, the bowler changes with each over, and the batters change ends.
 - The C scorecard, which runs in a sandbox. Its tests pin down its faults.

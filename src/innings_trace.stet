@@ -3,20 +3,30 @@
 import ./award { Award, best_in_total, best_player, bowling_points, player_of_the_match }
 import ./cause { Cause, Reason, applies }
 import ./replay { Ball, OldCard, Replay }
+import ./takeovers { Takeovers }
 
 pub data MaidenChange { player: Text, before: Int, after: Int, causes: List<Cause> }
 pub data AwardChange { before: Text, after: Text, causes: List<Cause> }
 
 pub fn maiden_changes(innings: Replay) -> List<MaidenChange> {
+  takeovers = Takeovers.of(innings.balls)
   by_bowler = innings.balls.group_by(ball => ball.delivery.bowler)
-  by_bowler.filter_map((player, balls) => maiden_change(innings, player, balls))
+  by_bowler.filter_map((player, balls) => maiden_change(innings, takeovers, player, balls))
 }
 
-fn maiden_change(innings: Replay, player: Str, balls: [Ball]) -> MaidenChange? {
+fn maiden_change(
+  innings: Replay,
+  takeovers: Takeovers,
+  player: Str,
+  balls: [Ball],
+) -> MaidenChange? {
   before = innings.before.bowlers[player].maidens
   after = innings.after.bowling(player).maidens
   if before == after { return none }
-  MaidenChange { player, before, after, causes: maiden_causes(balls) }
+
+  own = maiden_causes(balls)
+  causes = merge_by_ball(own + takeovers.causes(innings.balls, own))
+  MaidenChange { player, before, after, causes }
 }
 
 // Works back through one bowler's balls, from each that ends a maiden for only one of the scorers.
@@ -117,10 +127,7 @@ fn old_points(card: OldCard) -> List<Award> {
 
 fn trace_award(before: Str, after: Str, causes_for: fn(Str) -> List<Cause>) -> AwardChange? {
   if before == after { return none }
-
-  var causes = causes_for(before) + causes_for(after)
-  causes.sort_by(cause => cause.ball.delivery.line)
-  AwardChange { before, after, causes: merge_by_ball(causes) }
+  AwardChange { before, after, causes: merge_by_ball(causes_for(before) + causes_for(after)) }
 }
 
 fn points_causes(innings: Replay, player: Str) -> List<Cause> {
@@ -136,9 +143,15 @@ fn points_causes(innings: Replay, player: Str) -> List<Cause> {
   causes
 }
 
-fn merge_by_ball(causes: [Cause]) -> List<Cause> {
-  causes.chunks_by(cause => cause.ball.delivery.line).map(same_ball => Cause {
-    ball: same_ball[0].ball,
-    reasons: same_ball.flat_map(cause => cause.reasons),
+// Puts a trace in line order, with each ball once and each of its reasons once.
+fn merge_by_ball(take causes: List<Cause>) -> List<Cause> {
+  causes.sort_by(cause => cause.ball.delivery.line)
+  causes.chunks_by(cause => cause.ball.delivery.line).map(same_ball => {
+    var reasons = List<Reason>()
+    for cause in same_ball {
+      for reason in cause.reasons { reasons.push_unique(reason) }
+    }
+
+    Cause { ball: same_ball[0].ball, reasons }
   })
 }

@@ -1,4 +1,4 @@
-import ./samples { dots, innings_of, outline, replay_of, standard_table }
+import ./samples { dots, innings_of, outline, replay_of, spells, standard_table }
 
 fn maidens(rows: [Text]) -> List<Text> {
   maiden_changes(replay_of(rows)).map(
@@ -53,6 +53,27 @@ test "shared overs aren't blamed once the bowler's parts of them make a whole ov
     == ["Zed 0 to 1: 14 conceded, 19 maiden"]
 }
 
+// The lines that the first changed count of maidens blames for advancing the over, or not.
+fn miscounts(text: Str) -> List<Int> {
+  maiden_changes(replay_of(spells(text)))[0].causes
+    .filter(cause => cause.reasons.has(:counted))
+    .map(cause => cause.ball.delivery.line)
+}
+
+test "a takeover adds a wide only if it comes straight after the old count ends an over" {
+  expect miscounts("X:w44444 Z:000000") == [2]
+  expect miscounts("X:ww4444n Z:000000").is_empty()
+  expect miscounts("X:www4444 Z:000000").is_empty()
+}
+
+test "a takeover that comes after the maiden adds the wides before it, and no later ones" {
+  expect miscounts("X:44 Z:000000 X:4w44 Y:w4") == [11]
+}
+
+test "a wide that's behind several takeovers is listed once" {
+  expect miscounts("X:w44444 Z:000000 X:4w4444 Z:000000 X:444444") == [2, 15]
+}
+
 test "a maiden that only ends on another ball isn't a change" {
   expect maidens(wide + dots(12)).is_empty()
 }
@@ -72,6 +93,13 @@ test "an award that a maiden wins is traced to the ball that had spoiled it" {
 
 test "a ball that changes both winners' points is listed once" {
   expect award(["Zed,Ann,fair,6,,", "Zed,Ann,wide,0,run_out,"]) == "Zed to Ann: 3 credited runs"
+}
+
+test "a wide that's behind both winners' maidens is listed once, and so is its reason" {
+  change =
+    award_change(replay_of(spells("X:w00001 Z:000000 Y:0b0000b00000b"))) else panic("it moves")
+  expect change.before == "Z" and change.after == "Y"
+  expect outline(change.causes[..2]) == ["2 counted", "8 shared_over"]
 }
 
 test "both scorers break a tie alike" {

@@ -13,6 +13,9 @@ pub data Ball {
   after: Effect,
   is_in_shared_over: Bool = false,
 
+  // This goes by the whole innings, where `before.ends_over` goes by the bowler's own balls.
+  ends_over_by_old_count: Bool = false,
+
   // It's one of the .3 in a bowler's old 4.3 overs, which the old averages take for three tenths.
   was_a_tenth: Bool = false,
 }
@@ -52,6 +55,7 @@ pub fn Replay.of(innings: Innings, counts: Table) -> Replay {
   }
 
   mark_shared_overs(edit balls)
+  mark_old_overs(edit balls)
   mark_tenths(edit balls)
   Replay { name: innings.name, before, after, balls }
 }
@@ -102,6 +106,15 @@ fn mark_shared_overs(edit balls: [Ball]) {
   }
 
   for edit ball in balls { ball.is_in_shared_over = shared.has(ball.over()) }
+}
+
+fn mark_old_overs(edit balls: [Ball]) {
+  var counted = 0
+  for edit ball in balls {
+    if not ball.before.advances_over { continue }
+    counted += 1
+    ball.ends_over_by_old_count = counted % balls_per_over == 0
+  }
 }
 
 // Marks the balls that the old code counted after each bowler's last whole over.
