@@ -5,15 +5,19 @@ import ./cause { Cause, Reason }
 import ./counting { Table }
 import ./delivery { Delivery, Innings }
 import ./figures { Average, overs_text }
-import ./innings_trace { AwardChange, award_change, maiden_changes, match_award_change }
+import ./innings_trace {
+  AwardChange, award_change, count_maiden_changes, maiden_changes, match_award_change,
+}
 import ./matches { Match }
 import ./replay { Ball, Replay }
 
-// Passes the report to `print` a piece at a time, and returns its summary.
+// Passes the report to `print` a piece at a time, and returns its summary. If that's all that's
+// wanted, the maidens aren't traced.
 pub fn compare<E>(
   all_innings: [Innings],
   all_matches: [Match]?,
   counts: Table,
+  is_summary: Bool,
   print: fn(Str) fails E,
 ) -> Text {
   var averages = AverageTracer.new(), maidens = 0, awards = 0
@@ -21,10 +25,12 @@ pub fn compare<E>(
     replay = Replay.of(innings, counts)
     averages.add(replay)
     print(heading(replay))
-    for change in maiden_changes(replay) {
-      maidens += 1
-      print("  Maidens by {change.player}: {change.before} -> {change.after}\n")
-      print(causes_text(change.causes))
+    maidens += count_maiden_changes(replay)
+    if not is_summary {
+      for change in maiden_changes(replay) {
+        print("  Maidens by {change.player}: {change.before} -> {change.after}\n")
+        print(causes_text(change.causes))
+      }
     }
 
     if award_change(replay) is some(change) {

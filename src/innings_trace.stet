@@ -14,6 +14,13 @@ pub fn maiden_changes(innings: Replay) -> List<MaidenChange> {
   by_bowler.filter_map((player, balls) => maiden_change(innings, takeovers, player, balls))
 }
 
+// One wide can be in every bowler's trace, so tracing can take far longer than counting.
+pub fn count_maiden_changes(innings: Replay) -> Int {
+  innings.before.bowlers.count(
+    (player, figures) => figures.maidens != innings.after.bowling(player).maidens
+  )
+}
+
 fn maiden_change(
   innings: Replay,
   takeovers: Takeovers,
@@ -136,8 +143,11 @@ fn points_causes(innings: Replay, player: Str) -> List<Cause> {
     if ball.delivery.bowler == player { Cause.of(ball, [:credited]) } else { none }
   })
 
-  for change in maiden_changes(innings) {
-    if change.player == player { causes.extend(change.causes) }
+  if not innings.before.bowlers.has(player) { return causes }
+
+  bowled = innings.balls.filter(ball => ball.delivery.bowler == player)
+  if maiden_change(innings, Takeovers.of(innings.balls), player, bowled) is some(change) {
+    causes.extend(change.causes)
   }
 
   causes

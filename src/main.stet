@@ -143,9 +143,13 @@ fn print_comparison(file: cli.File?, options: CompareOptions) {
   source = file?.text() else "the made-up innings"
   all_matches = options.matches.map(named => read_matches(named, all_innings, source, counts))
   io.with_stdout(print => {
-    summary = comparison.compare(all_innings, all_matches, counts, text => if not options.summary {
-      print(text)
-    })
+    summary = comparison.compare(
+      all_innings,
+      all_matches,
+      counts,
+      options.summary,
+      text => if not options.summary { print(text) },
+    )
 
     print(summary)
   })
