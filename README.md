@@ -122,9 +122,12 @@ For the standings:
 - One side ranks above another on points, and then on exact net run rate, with a missing one as zero.
 - Putting the standings together from these is only tested: that each row has its own side's points and net run rate, and that the rows are in order.
 
-For the traces in `compare`, there are just two things:
+For the traces in `compare`, there are just three things:
 - What the new scorer records for each ball (its runs, whether it counts, whether it ends a maiden, and so on) is what the table says.
-- A bowler's ball is blamed for a change in maidens only if the two scorers disagree about a maiden there or later, before they next start an over together. Its runs are blamed only if its own over is a maiden for one of them. That the reasons given are right, that no ball is left out, and that the two scorers' balls are lined up properly, are only tested. A listed ball may not have been needed for the change.
+- In going back through a bowler's own balls, one is blamed for a change in maidens only if the two scorers disagree about a maiden there or later, before they next start an over together. Its runs are blamed only if its own over is a maiden for one of them.
+- A ball is added to those for a takeover only if just one scorer counts it toward the over, and that's the only reason given. A change of bowler follows it, straight after a ball that ends an over by the old count and is in the same new over as a listed ball, and before the counts next end an over together.
+
+That no ball is left out of a trace, that its parts are put together properly, that its reasons are worded right, and that the two scorers' balls and overs are lined up properly, are only tested. A listed ball may not have been needed for the change.
 
 ## What's only tested
 - Reading the deliveries and the matches, which spellings are the same name, and which files are refused as they're read.

@@ -32,7 +32,7 @@ fn maiden_change(
   if before == after { return none }
 
   own = maiden_causes(balls)
-  causes = merge_by_ball(own + takeovers.causes(innings.balls, own))
+  causes = merge_by_ball(own + takeovers.causes(own))
   MaidenChange { player, before, after, causes }
 }
 
