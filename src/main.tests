@@ -798,3 +798,38 @@ test "a takeover that doesn't follow the old count adds no wide to a trace" with
       == CommandResult { stdout: report }
   })
 }
+
+test "ditto marks in the deliveries are refused, at the first of them" with scenarios {
+  deliveries = """
+    innings,bowler,batter,delivery,runs,dismissal,out,note
+    1,Z,Ann,fair,4,,,drive
+    1,Z,Ann,fair,4,,,"
+    1,Z,Ann,fair,4,,,"
+
+    """
+
+  with_tool(() => {
+    write_file("balls", deliveries)
+    expect run_command("figures balls --table table")
+      == refused("balls: a quote isn't closed, on line 3")
+  })
+}
+
+test "ditto marks in the matches are refused, at the first of them" with scenarios {
+  matches = """
+    match,overs,wickets,first_side,second_side,first_innings,second_innings,ground
+    F,1,10,A,B,1,2,"Park, north end"
+    G,1,10,A,C,,,Oval
+    K,1,10,B,C,,,"
+    L,1,10,C,A,,,"
+
+    """
+
+  first = spells("Z:100000").map(row => "1,{row}\n").join("")
+  with_tool(() => {
+    write_file("balls", "{log_header}{first}2,Y,Bob,fair,4,,\n")
+    write_file("matches", matches)
+    expect run_command("results balls --table table --matches matches")
+      == refused("matches: a quote isn't closed, on line 4")
+  })
+}
