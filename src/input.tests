@@ -1,0 +1,65 @@
+import random
+
+data Entry { name: Text, runs: Int }
+
+Entry is csv.Csv
+
+// Each row's line and cells, and then the refusal if there is one.
+fn rows_read(text: Str) -> List<Text> {
+  var rows = List<Text>()
+  each_row<Entry>(text, (line, entry) => rows.push("{line}: {entry.name} {entry.runs}")) catch e {
+    rows.push(e.message)
+  }
+
+  rows
+}
+
+const whole_notes: [Str] = ["", "drive", `""`, `"a, b"`, ` "a ""thick"" edge" `, `""""`]
+const open_notes: [Str] = [`"`, ` "`, `"drive`, `"a, b`, `"""`, `"a ""thick""`]
+
+test "every line is a row, until one leaves a quote open and is refused" (seed: Int) {
+  var rng = random.new(seed), text = "", expected = List<Text>(), is_refused = false, line = 0
+  ending = each("\n", "\r\n")
+  for row in 0..rng.between(1, 8) {
+    while rng.chance(0.2) {
+      text.add(ending)
+      line += 1
+    }
+
+    notes = if rng.chance(0.2) { open_notes } else { whole_notes }
+    note = notes[rng.below(notes.size)]
+    text.add(if row == 0 { "name,runs,{note}{ending}" } else { "Ann,{row},{note}{ending}" })
+    line += 1
+    if is_refused { continue }
+
+    is_refused = open_notes.has(note)
+    if is_refused {
+      expected.push("a quote isn't closed, on line {line}")
+    } else if row > 0 {
+      expected.push("{line}: Ann {row}")
+    }
+  }
+
+  expect rows_read(text) == expected
+  expect rows_read(text.trim_suffix(ending)) == expected
+}
+
+test "no quotes, commas or line breaks can hide a row" (seed: Int) {
+  var rng = random.new(seed), text = "name,runs,note\n"
+  for _ in 0..4 {
+    text.add("Ann,4,")
+    for _ in 0..rng.below(3) {
+      text.add([`"`, `"`, `""`, ",", " ", "x", "\n"][rng.below(7)])
+    }
+
+    text.add("\n")
+  }
+
+  var count = 0
+  each_row<Entry>(text, (_, _) => count += 1) catch _ { return }
+  expect count == 4
+}
+
+test "a row may be of any length" {
+  expect rows_read("name,runs,note\nAnn,4,\"{"x".repeat(2 << 20)}\"\n") == ["2: Ann 4"]
+}
