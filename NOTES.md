@@ -16,6 +16,7 @@
 10. Each wicket in an innings appears once on its card, beside the player who was out, and every other batter is `not out`.
 11. Saying how a batter was out changes no number on a card.
 12. When a miscounted delivery makes a bowler's over a shared one, and so changes their maidens, the trace names that delivery.
+13. Every row is read, or the file is refused.
 
 ## Other rules
 - The new figures are printed, and no file of the game's is changed.
@@ -32,6 +33,7 @@
 - A trace is in line order, with each ball once and each of its reasons once.
 - A ball is named as in a commentary, so the first over runs from 0.1 to 0.6. One that's bowled again shares its number with the next, and the line number tells them apart. For made-up innings, that's the line in what `generate` prints.
 - The old scorecard never reads the table, so it always gives one run for a wide or a no-ball. Both scorers get the same deliveries, and made-up overs end when the table says.
+- A line ends with LF or CR LF, and blank ones are skipped. A CR by itself is part of a quoted cell, and is a mistake anywhere else.
 - Spaces and tabs around a cell are ignored, in the heading too.
 - A name is one player or innings throughout a file, and its case and accents matter. Spellings that differ only in the kind or number of spaces, in invisible characters or in how an accent was typed are one name, which is printed as it was first written. A name can't look empty or have control characters, and an `out` that looks empty is empty.
 - Nothing is printed for a file with a mistake in it. These are mistakes: a dismissal that the table doesn't list for that delivery, a non-striker who's out other than by `run_out` or `obstructing`, a batter who plays on after being out, a player on both sides of one innings, and an innings that resumes after another has begun.

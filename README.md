@@ -57,6 +57,11 @@ The exit code is 1 for a bad input file, 2 for a bad command line or a missing c
 
 The deliveries are held in memory, even when they're made up. Comparing 2.4 million in 20-over innings takes about 4 seconds and 800 MB. The same number in one innings takes about three times as much of each. With `--matches`, comparing takes about half as long again, since each match's innings are scored again.
 
+## The files
+All three are CSV, with a heading that names the columns. Any other columns are ignored.
+
+A row is one line. A quoted cell that runs past the end of its line is refused, with "a quote isn't closed" and the line where its row starts. So a note can't have several lines, and a ditto mark has to be written as `""""`.
+
 ## The table
 It's CSV, like tables/standard.csv, with one row for each of `fair`, `wide`, `no_ball`, `no_ball_bye`, `bye` and `leg_bye`.
 
@@ -130,7 +135,7 @@ For the traces in `compare`, there are just three things:
 That no ball is left out of a trace, that its parts are put together properly, that its reasons are worded right, and that the two scorers' balls and overs are lined up properly, are only tested. A listed ball may not have been needed for the change.
 
 ## What's only tested
-- Reading the deliveries and the matches, which spellings are the same name, and which files are refused as they're read.
+- Reading the deliveries and the matches, which spellings are the same name, and which files are refused as they're read. With random quotes, commas and line breaks in a spare column, every row is read or the file is refused.
 - All printing. A separate scorer checks every line that `figures` prints for 2,000 innings. On random tables, each wicket is printed once, beside the player who was out, and no bowler is named for more wickets than they're credited with. Another scorer checks every line that `compare` prints, for 200 made-up innings and for 300 random tables and files, half of them with overs ended by the old count. A third checks every line of `results` and `compare --matches`, for 100 made-up matches, 200 random tables and leagues, and a match of 999 overs.
 - The rest of the traces. On random tables and innings, each changed figure is listed, the old figure corrected by just the listed balls gives the new one, and each listed ball made a difference to a figure of that player's, is in a shared over or was miscounted before a takeover in one. Where bowlers change by the old count, a lost maiden's trace names the miscounted deliveries behind it. Earlier overs that both scorers have finished with make no difference to a maiden's trace. Each changed player of the match is listed, and its balls account for all of the change in both players' points.
 - Made-up innings. On random tables, they could have happened, they stop on the ball that ends them, the bowler changes with each over, and the batters change ends.
