@@ -833,3 +833,37 @@ test "ditto marks in the matches are refused, at the first of them" with scenari
       == refused("matches: a quote isn't closed, on line 4")
   })
 }
+
+test "unnamed columns are ignored in all three files, even with spaces or tabs" with scenarios {
+  deliveries: List<Text> = [
+    "innings, bowler, batter, delivery, runs, dismissal, out, , ",
+    `1, Z, Ann, fair, 1, , , , "a ""thick"" edge, for one"`,
+  ]
+    + List.filled(5, "1, Z, Ann, fair, 0, , , , ")
+    + ["2, Y, Bob, fair, 4, , , , \n"]
+
+  matches = "match, overs, wickets, first_side, second_side, first_innings, second_innings,\t,\t\n"
+    + "F, 1, 10, A, B, 1, 2,\t,\t\n"
+
+  results = """
+    Match F: B won by 10 wickets
+      A 1 for 0 in 1.0 overs
+      B 4 for 0 in 0.1 overs
+      Player of the match: Bob, with 4 points
+
+    Standings
+
+    Side  Played  Won  Lost  Tied  No result  Points  Net run rate
+    B          1    1     0     0          0       2       +23.000
+    A          1    0     1     0          0       0       -23.000
+
+    """
+
+  with_tool(() => {
+    write_file("table", standard_csv.replace(",", ", ").replace("\n", ", , \n"))
+    write_file("balls", deliveries.join("\n"))
+    write_file("matches", matches)
+    expect run_command("results balls --table table --matches matches")
+      == CommandResult { stdout: results }
+  })
+}
