@@ -63,3 +63,32 @@ test "no quotes, commas or line breaks can hide a row" (seed: Int) {
 test "a row may be of any length" {
   expect rows_read("name,runs,note\nAnn,4,\"{"x".repeat(2 << 20)}\"\n") == ["2: Ann 4"]
 }
+
+fn any_padding(edit rng: random.Rng) -> Str { ["", "", " ", "  ", "\t", " \t"][rng.below(6)] }
+
+// Writes a cell in any of the ways that should read alike.
+fn any_layout(edit rng: random.Rng, cell: Str) -> Text {
+  padded = "{any_padding(edit rng)}{cell}{any_padding(edit rng)}"
+  if rng.chance(0.7) { return padded }
+  "{any_padding(edit rng)}\"{padded}\"{any_padding(edit rng)}"
+}
+
+test "however a heading is laid out, it's refused only if a name is repeated" (seed: Int) {
+  var rng = random.new(seed)
+  var columns: List<(Str, Str)> = [("name", "Ann"), ("runs", "4"), ("note", "drive")]
+  repeated = if rng.chance(0.3) { columns[rng.below(3)] } else { none }
+  if repeated is some(column) { columns.push(column) }
+  for _ in 0..rng.below(6) { columns.push(("", ["", "Bob", "6"][rng.below(3)])) }
+  rng.shuffle(edit columns)
+
+  heading = columns.map(column => any_layout(edit rng, column.0)).join(",")
+  row = columns.map(column => any_layout(edit rng, column.1)).join(",")
+  (start, line) = each(("", 1), ("\u{feff}", 1), ("\n\r\n", 3))
+  expected = if repeated is none {
+    "{line + 1}: Ann 4"
+  } else {
+    "two columns have the same name, on line {line}"
+  }
+
+  expect rows_read("{start}{heading}\n{row}\n") == [expected]
+}
