@@ -34,7 +34,7 @@
 - A ball is named as in a commentary, so the first over runs from 0.1 to 0.6. One that's bowled again shares its number with the next, and the line number tells them apart. For made-up innings, that's the line in what `generate` prints.
 - The old scorecard never reads the table, so it always gives one run for a wide or a no-ball. Both scorers get the same deliveries, and made-up overs end when the table says.
 - A line ends with LF or CR LF, and blank ones are skipped. A CR by itself is part of a quoted cell, and is a mistake anywhere else.
-- Spaces and tabs around a cell are ignored, in the heading too.
+- Spaces and tabs around a cell are ignored, in the heading too. Any number of columns may have an empty heading, and they're ignored. Any other heading that's repeated is a mistake, even in a column that isn't used.
 - A name is one player or innings throughout a file, and its case and accents matter. Spellings that differ only in the kind or number of spaces, in invisible characters or in how an accent was typed are one name, which is printed as it was first written. A name can't look empty or have control characters, and an `out` that looks empty is empty.
 - Nothing is printed for a file with a mistake in it. These are mistakes: a dismissal that the table doesn't list for that delivery, a non-striker who's out other than by `run_out` or `obstructing`, a batter who plays on after being out, a player on both sides of one innings, and an innings that resumes after another has begun.
 - No other law of cricket is enforced. Runs on a ball that was `caught` or `bowled` are scored as written, any name in `out` is taken for the non-striker, and a bye may have no runs.

@@ -38,12 +38,13 @@ fn read_line(edit reader: csv.LineReader, line: Str) -> Bool {
   outcome is :row
 }
 
+// The reader refuses a repeated name unless it's empty, so it has to be given them trimmed.
 fn trim_heading(line: Str) -> Text {
-  strict = csv.repair(line, ',', leniency)
-  var reader = csv.named_reader(strict, ',')
-  reader.rename_columns(name => name.trim())
   var heading = ""
-  csv.add_exact_row(edit heading, reader.names, ',')
+  for names in csv.rows(csv.repair(line, ',', leniency), ',') {
+    csv.add_exact_row(edit heading, names.map(name => "{name.trim()}"), ',')
+  }
+
   heading
 }
 
