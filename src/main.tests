@@ -867,3 +867,40 @@ test "unnamed columns are ignored in all three files, even with spaces or tabs" 
       == CommandResult { stdout: results }
   })
 }
+
+test "direction marks in names are ignored, and aren't printed" with scenarios {
+  deliveries = """
+    1,Zara\u{61c},\u{200f}Ann\u{200e},fair,4,,
+    1,Zara,Ann,fair,1,,\u{200f}
+    1,\u{200e} Zara,Bob,fair,0,run_out,Ann\u{200f}
+    """
+
+  figures = """
+    Innings 1: 5 for 1 in 0.3 overs
+
+    Batter  Runs  Balls
+    Ann        5      2  run out
+    Bob        0      1  not out
+    Extras     0
+    Total      5
+
+    Bowler  Overs  Maidens  Runs  Wickets
+    Zara      0.3        0     5        0
+
+    Best player: Ann, with 5 points
+
+    All innings
+
+    Batter  Runs  Balls  Outs  Average  Strike rate
+    Ann        5      2     1     5.00       250.00
+    Bob        0      1     0        -         0.00
+
+    Bowler  Overs  Maidens  Runs  Wickets  Average  Economy
+    Zara      0.3        0     5        0        -    10.00
+
+    """
+
+  with_tool(() => {
+    expect run_on_deliveries("figures", deliveries) == CommandResult { stdout: figures }
+  })
+}
