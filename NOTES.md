@@ -36,6 +36,7 @@
 - A line ends with LF or CR LF, and blank ones are skipped. A CR by itself is part of a quoted cell, and is a mistake anywhere else.
 - Spaces and tabs around a cell are ignored, in the heading too. Any number of columns may have an empty heading, and they're ignored. Any other heading that's repeated is a mistake, even in a column that isn't used.
 - A name is one player or innings throughout a file, and its case and accents matter. Spellings that differ only in the kind or number of spaces, in invisible characters or in how an accent was typed are one name, which is printed as it was first written. A name can't look empty or have control characters, and an `out` that looks empty is empty.
+- The direction marks U+200E, U+200F and U+061C in a name are treated as if they weren't there, and aren't printed. Other characters that change the direction of text, such as U+202E, count as control characters. Outside a name, as in `runs` or before a cell's opening quote, a mark is an ordinary character.
 - Nothing is printed for a file with a mistake in it. These are mistakes: a dismissal that the table doesn't list for that delivery, a non-striker who's out other than by `run_out` or `obstructing`, a batter who plays on after being out, a player on both sides of one innings, and an innings that resumes after another has begun.
 - No other law of cricket is enforced. Runs on a ball that was `caught` or `bowled` are scored as written, any name in `out` is taken for the non-striker, and a bye may have no runs.
 - Only deliveries are recorded, so there's no way to write penalty runs, a retirement, a timed-out batter, or a non-striker run out before the ball is bowled.

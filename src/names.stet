@@ -12,13 +12,27 @@ pub fn Names.read(edit self, line: Int, column: Str, cell: Str) -> Text {
   if @by_spelling.get(cell) is some(name) { return name }
 
   // Names are printed in reports, so they mustn't be able to break a line or control a terminal.
-  if looks_empty(cell) or cell.chars.any(char => char.is_unsafe_to_print()) {
+  spelling = without_direction_marks(cell)
+  if looks_empty(spelling) or spelling.chars.any(char => char.is_unsafe_to_print()) {
     fail bad_line(line, "{column}: must be a name, with no control characters")
   }
 
-  name = @by_spelling.get_or_insert(plain_form(cell), unicode.trim(cell))
+  name = @by_spelling.get_or_insert(plain_form(spelling), unicode.trim(spelling))
   @by_spelling[cell] = name
   name
+}
+
+const padding = ascii_set(" \t")
+
+// These often come with a pasted Urdu, Arabic or Hebrew name. One at either end of a cell will have
+// kept the spaces and tabs beside it from being trimmed.
+fn without_direction_marks(cell: Str) -> Text {
+  var text = ""
+  for char in cell.chars {
+    if char is not '\u{200e}' | '\u{200f}' | '\u{61c}' { text.push_char(char) }
+  }
+
+  text.trim_chars(padding)
 }
 
 pub fn looks_empty(cell: Str) -> Bool {
