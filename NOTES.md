@@ -1,7 +1,7 @@
 # Notes
 
 ## Open questions
-1. Should the card name a bowler whom the table doesn't credit? The ticket "Say how each batter was out" has `b Zara` for every `bowled`, `caught`, `lbw`, `stumped` and `hit_wicket`. But in a scorebook those words give Zara the wicket, and a table may list any of the five under `other_wickets`. Rule 3 outranks the ticket, so for just those wickets the card names no bowler. It never happens with tables/standard.csv.
+None.
 
 ## Rules that must always hold
 1. Batters' runs plus extras always equal the team's total.
@@ -9,7 +9,7 @@
 3. A bowler is credited with a dismissal only when the supplied table says so.
 4. Runs go to, and count against, the player that the table says, and nobody else.
 5. 4.3 overs is 27 balls, in every sum and every average.
-6. Every figure that changed is listed with the balls that changed it, and those balls explain all of the change. A ball is listed only for something that the two scorers count differently, in a figure of the player concerned or in the count of an over that they shared.
+6. Every average, count of maidens and award that changed is listed with the balls that changed it, and those balls explain all of the change. A ball is listed only for something that the two scorers count differently, in a figure of the player concerned or in the count of an over that they shared.
 7. Each match shares out exactly two points, and a side wins only with more runs than its opponent.
 8. Net run rate is worked from balls, so 4.3 overs is 27 of them.
 9. A changed player of the match is listed with balls that explain the whole change.
@@ -26,7 +26,7 @@
 - An over is six balls that count. A maiden is a whole over by one bowler who concedes nothing in it, so byes don't spoil one, and an over that bowlers share is nobody's.
 - Each innings has a best player, by points: 1 for a run, 10 for a maiden and 20 for a wicket, in both the old figures and the new. A tie goes to a batter before a bowler, and then to whoever appeared first.
 - Averages cover all the innings in a file, and are cut to two places and not rounded. One with nothing to divide by is `-` in the figures, and `none` in a comparison.
-- The averages that are compared are the batting average, strike rate, bowling average and economy rate. One is listed only if its two places change.
+- Totals of runs and wickets aren't traced. The averages that are compared are the batting average, strike rate, bowling average and economy rate. One is listed only if its two places change.
 - Maidens are listed only if a bowler's count for an innings changes, so not if they lose one and gain another. The balls given are each that ends a maiden for only one scorer, and those before it, back to where both scorers last started an over of that bowler's on the same ball, that only one counts or that are in a shared over. All of those are given, even if fewer would have been enough to change the maiden. A ball is blamed for its runs only if its own over is a maiden for one of the scorers.
 - If one of those balls is in a shared over, and a bowler took over during that over straight after the old count for the whole innings ended one, the trace also has each delivery before that takeover that only one scorer counts toward the over, whoever bowled it. They go back to where both counts last ended an over on the same ball, or to the start of the innings, and are listed only as `no longer advances the over` or `now advances the over`. Any other takeover adds nothing, even one with just a no-ball in between.
 - An award that changes is listed with the balls that changed the old winner's points or the new one's, which include all those in the traces of their maidens.

@@ -53,6 +53,8 @@ The other dismissals are `hit the ball twice`, `run out` and `obstructing the fi
       line 4, innings 1, ball 0.3, Zara to Ann, leg_bye 1: runs conceded 1 -> 0
       line 7, innings 1, ball 0.6, Zara to Bob, fair 0: now ends a maiden
 
+If a wide made a bowler's over a shared one, and so cost them a maiden, it's in their trace, whoever bowled it.
+
 The exit code is 1 for a bad input file, 2 for a bad command line or a missing cricket.foreign, and 3 if the output couldn't be written. A closed pipe, as with `| head`, ends it quietly with 141.
 
 The deliveries are held in memory, even when they're made up. Comparing 2.4 million in 20-over innings takes about 4 seconds and 800 MB. The same number in one innings takes about three times as much of each. With `--matches`, comparing takes about half as long again, since each match's innings are scored again.
@@ -81,6 +83,8 @@ The dismissals are `bowled`, `caught`, `lbw`, `stumped`, `hit_wicket`, `hit_twic
 ## The deliveries
 They're CSV too, like examples/short.csv, in the order that they were bowled. The columns are `innings` (any name), `bowler`, `batter`, `delivery`, `runs` (from 0 to 255, without the penalty), `dismissal` (usually empty) and `out` (who was dismissed, or empty for the batter on strike).
 
+**Overs end when the table says,** and not when the bowler changes. The old game counts a wide as a ball. So if a file's overs were ended by the old count, the overs after a wide are shared between bowlers, and are nobody's maidens. A chase that used all its overs by that count can be left with no result. The command doesn't warn of either.
+
 ## The matches
 They're CSV as well, like examples/league.matches.csv, with a row for each limited-overs match. Every innings in the deliveries has to be in exactly one.
 
@@ -88,7 +92,7 @@ They're CSV as well, like examples/league.matches.csv, with a row for each limit
 |-|-|
 | `match` | Its name |
 | `overs` | The overs in each innings, from 1 to 999 |
-| `wickets` | How many put a side all out, from 1 to 999 |
+| `wickets` | How many put a side all out, from 1 to 999. The one number serves both sides, even if one is a player short. |
 | `first_side`, `second_side` | The sides, in the order that they bat |
 | `first_innings`, `second_innings` | Their innings, as named in the deliveries. The second, or both, may be empty if play stopped. Made-up innings are named 1, 2, 3 and so on. |
 

@@ -1,4 +1,5 @@
 # Reviews
+Each review describes the program as it was then. The ticket "Four faults in traces and in reading files" has since fixed both bugs and gaps 4 and 12, and settled gaps 7, 9, 10 and 11 as built, apart from adding the wide to the trace in 9.
 
 ## 2027-01-09, at 9ba8c52
 **No bug was found.**

@@ -904,3 +904,50 @@ test "direction marks in names are ignored, and aren't printed" with scenarios {
     expect run_on_deliveries("figures", deliveries) == CommandResult { stdout: figures }
   })
 }
+
+test "a card names no bowler for a wicket that the table doesn't give them" with scenarios {
+  deliveries = """
+    1,Zara,Ann,fair,4,,
+    1,Zara,Ann,wide,0,stumped,
+    1,Zara,Bob,fair,0,stumped,
+    """
+
+  figures = """
+    Innings 1: 5 for 2 in 0.2 overs
+
+    Batter  Runs  Balls
+    Ann        4      1  stumped
+    Bob        0      1  stumped b Zara
+    Extras     1
+    Total      5
+
+    Bowler  Overs  Maidens  Runs  Wickets
+    Zara      0.2        0     5        1
+
+    Best player: Zara, with 20 points
+
+    All innings
+
+    Batter  Runs  Balls  Outs  Average  Strike rate
+    Ann        4      1     1     4.00       400.00
+    Bob        0      1     1     0.00         0.00
+
+    Bowler  Overs  Maidens  Runs  Wickets  Average  Economy
+    Zara      0.2        0     5        1     5.00    15.00
+
+    """
+
+  with_tool(() => {
+    write_file("table", standard_csv.replace("all,stumped hit_wicket,", "all,hit_wicket,stumped "))
+    expect run_on_deliveries("figures", deliveries) == CommandResult { stdout: figures }
+  })
+}
+
+test "a chase whose overs were ended by the old count can have no result" with scenarios {
+  first = spells("Z:666666").map(row => "1,{row}\n").join("")
+  second = spells("Y:w00000").map(row => "2,{row.replace("Ann", "Bob")}\n").join("")
+  with_tool(() => {
+    results = run_on_matches("results", first + second, "final,1,10,Reds,1,Blues,2\n").stdout
+    expect results.starts_with("Match final: no result\n")
+  })
+}
