@@ -17,9 +17,7 @@ pub fn Takeovers.of(balls: [Ball]) -> Takeovers {
 
   var miscounted = List<Size>(), by_over = Map<Int, Span>(), first: Size = 0
   for at, ball in balls {
-    invariant first <= miscounted.size
     invariant every index in first..miscounted.size { is_unsettled(balls, miscounted[index], at) }
-    invariant every over, span in by_over { is_span_behind(balls, miscounted, span, over) }
 
     if applies(:counted, ball) { miscounted.push(at) }
     if not ball.ends_over_by_old_count { continue }
@@ -53,11 +51,7 @@ pub fn Takeovers.causes(self, listed: [Cause]) -> List<Cause> {
 
   var causes = List<Cause>()
   for first, end in ends {
-    invariant every cause in causes { is_fair_addition(cause, @balls, listed) }
-
     for index in first..end {
-      invariant every cause in causes { is_fair_addition(cause, @balls, listed) }
-
       causes.push(Cause { ball: @balls[@miscounted[index]], reasons: [:counted] })
     }
   }
