@@ -57,7 +57,7 @@ If a wide made a bowler's over a shared one, and so cost them a maiden, it's in 
 
 The exit code is 1 for a bad input file, 2 for a bad command line or a missing cricket.foreign, and 3 if the output couldn't be written. A closed pipe, as with `| head`, ends it quietly with 141.
 
-The deliveries are held in memory, even when they're made up. Comparing 2.4 million in 20-over innings takes about 4 seconds and 800 MB. The same number in one innings takes about three times as much of each. With `--matches`, comparing takes about half as long again, since each match's innings are scored again.
+The deliveries are held in memory, even when they're made up. Comparing 2.4 million in 20-over innings takes about 4 seconds and 800 MB. The same number in one innings takes about three times as much of each. With `--matches`, comparing takes about half as long again, since each match's innings are scored again. A wide can be in many bowlers' traces, so an innings with thousands of both can give a very long report, which `--summary` doesn't work out.
 
 ## The files
 All three are CSV, with a heading that names the columns. Any other columns are ignored.
