@@ -1,22 +1,15 @@
 # Notes
 
-## Open questions
-None.
-
 ## Rules that must always hold
 1. Batters' runs plus extras always equal the team's total.
 2. A delivery that must be bowled again never advances the over.
 3. A bowler is credited with a dismissal only when the supplied table says so.
 4. Runs go to, and count against, the player that the table says, and nobody else.
-5. 4.3 overs is 27 balls, in every sum and every average.
-6. Every average, count of maidens and award that changed is listed with the balls that changed it, and those balls explain all of the change. A ball is listed only for something that the two scorers count differently, in a figure of the player concerned or in the count of an over that they shared.
+5. 4.3 overs is 27 balls, in every sum, average and net run rate.
+6. Every average, count of maidens, best player and player of the match that changed is listed with the balls that changed it, and those balls explain all of the change. That includes a miscounted delivery that made a bowler's over a shared one, and so changed their maidens. A ball is listed only for something that the two scorers count differently, in a figure of the player concerned or in the count of an over that they shared.
 7. Each match shares out exactly two points, and a side wins only with more runs than its opponent.
-8. Net run rate is worked from balls, so 4.3 overs is 27 of them.
-9. A changed player of the match is listed with balls that explain the whole change.
-10. Each wicket in an innings appears once on its card, beside the player who was out, and every other batter is `not out`.
-11. Saying how a batter was out changes no number on a card.
-12. When a miscounted delivery makes a bowler's over a shared one, and so changes their maidens, the trace names that delivery.
-13. Every row is read, or the file is refused.
+8. Each wicket in an innings appears once on its card, beside the player who was out, and every other batter is `not out`.
+9. Every row is read, or the file is refused.
 
 ## Other rules
 - The new figures are printed, and no file of the game's is changed.
