@@ -128,7 +128,8 @@ test "compare makes up the same innings as generate, down to their line numbers"
 test "compare refuses a file together with options for making one up" with scenarios {
   option = each("--seed", "--innings", "--overs")
   with_tool(() => {
-    expect run_command("compare short --table table {option} 1").exit_code == 2
+    refusal = run_command("compare short --table table {option} 7")
+    expect refusal.exit_code == 2 and refusal.stdout.is_empty() and refusal.stderr.contains(option)
   })
 }
 
@@ -949,5 +950,207 @@ test "a chase whose overs were ended by the old count can have no result" with s
   with_tool(() => {
     results = run_on_matches("results", first + second, "final,1,10,Reds,1,Blues,2\n").stdout
     expect results.starts_with("Match final: no result\n")
+  })
+}
+
+test "compare traces a changed maiden, award and each kind of average" with scenarios {
+  deliveries = """
+    1,Zara,Ann,bye,2,,
+    1,Zara,Ann,fair,0,,
+    1,Zara,Ann,fair,0,,
+    1,Zara,Ann,fair,0,,
+    1,Zara,Ann,fair,0,,
+    1,Zara,Ann,fair,0,,
+    1,Yusuf,Bob,fair,4,,
+    1,Yusuf,Bob,wide,2,,
+    1,Yusuf,Bob,fair,0,,
+    1,Yusuf,Bob,fair,0,,
+    1,Yusuf,Bob,fair,0,,
+    1,Yusuf,Bob,fair,1,run_out,
+    """
+
+  report = """
+    Innings 1
+      Old: 10 in 2.0 overs (batters 8, extras 5)
+      New: 10 in 1.5 overs (batters 5, extras 5)
+      Maidens by Zara: 0 -> 1
+        line 2, innings 1, ball 0.1, Zara to Ann, bye 2: runs conceded 2 -> 0
+        line 7, innings 1, ball 0.6, Zara to Ann, fair 0: now ends a maiden
+      Best player: Yusuf -> Zara
+        line 2, innings 1, ball 0.1, Zara to Ann, bye 2: runs conceded 2 -> 0
+        line 7, innings 1, ball 0.6, Zara to Ann, fair 0: now ends a maiden
+        line 13, innings 1, ball 1.5, Yusuf to Bob, fair 1, Bob run_out: no longer the bowler's wicket
+
+    All innings
+      Batting average of Bob: 8.00 -> 5.00
+        line 9, innings 1, ball 1.2, Yusuf to Bob, wide 2: batter's runs 3 -> 0
+      Strike rate of Bob: 133.33 -> 100.00
+        line 9, innings 1, ball 1.2, Yusuf to Bob, wide 2: batter's runs 3 -> 0; no longer a ball faced
+      Economy of Zara: 2.00 -> 0.00
+        line 2, innings 1, ball 0.1, Zara to Ann, bye 2: runs conceded 2 -> 0
+      Bowling average of Yusuf: 8.00 -> none
+        line 13, innings 1, ball 1.5, Yusuf to Bob, fair 1, Bob run_out: no longer the bowler's wicket
+      Economy of Yusuf: 8.00 -> 9.60
+        line 9, innings 1, ball 1.2, Yusuf to Bob, wide 2: no longer advances the over
+
+    Figures that changed in 1 innings, of 12 deliveries
+      Maidens          1
+      Best player      1
+      Batting average  1
+      Strike rate      1
+      Bowling average  1
+      Economy          2
+
+    """
+
+  with_tool(() => {
+    expect run_on_deliveries("compare", deliveries) == CommandResult { stdout: report }
+  })
+}
+
+test "a no-ball that the table counts can cost the next bowler a maiden" with scenarios {
+  report = """
+    Innings 1
+      Old: 1 in 2.0 overs (batters 0, extras 1)
+      New: 1 in 2.1 overs (batters 0, extras 1)
+      Maidens by Yusuf: 1 -> 0
+        line 2, innings 1, ball 0.1, Zara to Ann, no_ball 0: now advances the over
+        line 9, innings 1, ball 1.2, Yusuf to Ann, fair 0: in an over that bowlers shared
+        line 10, innings 1, ball 1.3, Yusuf to Ann, fair 0: in an over that bowlers shared
+        line 11, innings 1, ball 1.4, Yusuf to Ann, fair 0: in an over that bowlers shared
+        line 12, innings 1, ball 1.5, Yusuf to Ann, fair 0: in an over that bowlers shared
+        line 13, innings 1, ball 1.6, Yusuf to Ann, fair 0: in an over that bowlers shared
+        line 14, innings 1, ball 2.1, Yusuf to Ann, fair 0: no longer ends a maiden
+      Best player: Yusuf -> Ann
+        line 2, innings 1, ball 0.1, Zara to Ann, no_ball 0: now advances the over
+        line 9, innings 1, ball 1.2, Yusuf to Ann, fair 0: in an over that bowlers shared
+        line 10, innings 1, ball 1.3, Yusuf to Ann, fair 0: in an over that bowlers shared
+        line 11, innings 1, ball 1.4, Yusuf to Ann, fair 0: in an over that bowlers shared
+        line 12, innings 1, ball 1.5, Yusuf to Ann, fair 0: in an over that bowlers shared
+        line 13, innings 1, ball 1.6, Yusuf to Ann, fair 0: in an over that bowlers shared
+        line 14, innings 1, ball 2.1, Yusuf to Ann, fair 0: no longer ends a maiden
+
+    All innings
+      Economy of Zara: 1.00 -> 0.85
+        line 2, innings 1, ball 0.1, Zara to Ann, no_ball 0: now advances the over
+
+    Figures that changed in 1 innings, of 13 deliveries
+      Maidens          1
+      Best player      1
+      Batting average  0
+      Strike rate      0
+      Bowling average  0
+      Economy          1
+
+    """
+
+  with_tool(() => {
+    write_file("table", standard_csv.replace("no_ball,yes", "no_ball,no"))
+    expect compare_spells("Zara:n000000 Yusuf:000000") == CommandResult { stdout: report }
+  })
+}
+
+test "a summary counts changed maidens, best players and players of the match" with scenarios {
+  deliveries = """
+    1,Zara,Ann,bye,2,,
+    1,Zara,Ann,fair,0,,
+    1,Zara,Ann,fair,0,,
+    1,Zara,Ann,fair,0,,
+    1,Zara,Ann,fair,0,,
+    1,Zara,Ann,fair,0,,
+    2,Ann,Yusuf,fair,4,,
+    """
+
+  summary = """
+    Figures that changed in 2 innings, of 7 deliveries
+      Maidens              1
+      Best player          1
+      Player of the match  1
+      Batting average      0
+      Strike rate          0
+      Bowling average      0
+      Economy              2
+
+    """
+
+  with_tool(() => {
+    expect run_on_matches("compare --summary", deliveries, "final,1,10,Reds,1,Blues,2\n")
+      == CommandResult { stdout: summary }
+  })
+}
+
+test "a seed always gives the same deliveries" with scenarios {
+  deliveries = """
+    innings,bowler,batter,delivery,runs,dismissal,out
+    1,Vaz,Ali,fair,4,,
+    1,Vaz,Ali,leg_bye,4,,
+    1,Vaz,Ali,fair,1,,
+    1,Vaz,Bose,fair,2,,
+    1,Vaz,Bose,wide,0,,
+    1,Vaz,Bose,fair,1,,
+    1,Vaz,Ali,fair,0,,
+    1,Usman,Bose,fair,2,,
+    1,Usman,Bose,fair,0,caught,Bose
+    1,Usman,Clark,fair,0,,
+    1,Usman,Clark,fair,6,,
+    1,Usman,Clark,fair,0,,
+    1,Usman,Clark,fair,6,,
+    2,Khan,Lee,fair,0,,
+    2,Khan,Lee,fair,0,lbw,Lee
+    2,Khan,Nair,fair,1,,
+    2,Khan,Mills,fair,0,,
+    2,Khan,Mills,bye,4,,
+    2,Khan,Mills,fair,2,,
+    2,Jones,Nair,fair,4,,
+    2,Jones,Nair,fair,6,,
+    2,Jones,Nair,wide,0,,
+    2,Jones,Nair,fair,2,,
+    2,Jones,Nair,fair,1,,
+    2,Jones,Mills,fair,1,,
+    2,Jones,Nair,fair,0,,
+
+    """
+
+  with_tool(() => {
+    expect run_command("generate --table table --seed 7 --innings 2 --overs 2")
+      == CommandResult { stdout: deliveries }
+  })
+}
+
+test "a summary counts the changes in a hundred made-up innings" with scenarios {
+  summary = """
+    Figures that changed in 100 innings, of 11,827 deliveries
+      Maidens          33
+      Best player      18
+      Batting average  22
+      Strike rate      22
+      Bowling average  10
+      Economy          10
+
+    """
+
+  with_tool(() => {
+    expect run_command("compare --table table --seed 7 --innings 100 --summary")
+      == CommandResult { stdout: summary }
+  })
+}
+
+test "a mistake's line counts blank lines, with a byte-order mark and CR LF" with scenarios {
+  rows = "\n1,Zara,Ann,fair,0,bowled,\n\n1,Zara,Ann,fair,4,,\n"
+  with_tool(() => {
+    write_file("balls", "\u{feff}{log_header}{rows}".replace("\n", "\r\n"))
+    expect run_command("figures balls --table table")
+      == refused("balls: Ann is already out, on line 5")
+  })
+}
+
+test "a table that lists a dismissal in both columns of a row is refused" with scenarios {
+  with_tool(() => {
+    write_file(
+      "table",
+      standard_csv.replace("all,stumped hit_wicket,", "all,stumped hit_wicket,stumped "),
+    )
+    expect run_on_deliveries("figures", "1,Zara,Ann,fair,4,,\n")
+      == refused("table: stumped is in both bowler_wickets and other_wickets, on line 3")
   })
 }
