@@ -34,3 +34,16 @@ pub fn Cause.of(ball: Ball, candidates: [Reason]) -> Cause? {
   if not any_applies(candidates, ball) { return none }
   Cause { ball, reasons: candidates.filter(reason => applies(reason, ball)) }
 }
+
+// Puts a trace in line order, with each ball once and each of its reasons once.
+pub fn merge_by_ball(take causes: List<Cause>) -> List<Cause> {
+  causes.sort_by(cause => cause.ball.delivery.line)
+  causes.chunks_by(cause => cause.ball.delivery.line).map(same_ball => {
+    var reasons = List<Reason>()
+    for cause in same_ball {
+      for reason in cause.reasons { reasons.push_unique(reason) }
+    }
+
+    Cause { ball: same_ball[0].ball, reasons }
+  })
+}

@@ -1,13 +1,12 @@
 // Compares the old figures with the new ones, and writes the report.
 import unicode
 import ./average_trace { AverageTracer, Measure }
+import ./award_trace { AwardChange, award_change, match_award_change }
 import ./cause { Cause, Reason }
 import ./counting { Table }
 import ./delivery { Delivery, Innings }
 import ./figures { Average, overs_text }
-import ./innings_trace {
-  AwardChange, award_change, count_maiden_changes, maiden_changes, match_award_change,
-}
+import ./maiden_trace { MaidenTracer, maiden_changes }
 import ./matches { Match }
 import ./replay { Ball, Replay }
 
@@ -25,11 +24,13 @@ pub fn compare<E>(
     replay = Replay.of(innings, counts)
     averages.add(replay)
     print(heading(replay))
-    maidens += count_maiden_changes(replay)
+    changed_maidens = maiden_changes(replay)
+    maidens += changed_maidens.size
     if not is_summary {
-      for change in maiden_changes(replay) {
+      tracer = MaidenTracer.of(replay.balls)
+      for change in changed_maidens {
         print("  Maidens by {change.player}: {change.before} -> {change.after}\n")
-        print(causes_text(change.causes))
+        print(causes_text(tracer.causes(change)))
       }
     }
 

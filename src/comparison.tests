@@ -5,6 +5,7 @@ import ./award { best_player, player_of_the_match }
 import ./counting { Rule }
 import ./delivery { Dismissal, Kind, Wicket }
 import ./figures { Batting, Bowling }
+import ./maiden_trace { traced_maidens }
 import ./old_scorecard { Figures, OldScorecard }
 import ./samples { any_table, outline, standard_table }
 import ./scoring { score }
@@ -171,13 +172,13 @@ test "every changed count of maidens is listed, with a reason for each maiden" (
   replay = Replay.of(any_innings(edit rng, "1"), counts)
   for player, bowling in replay.after.bowlers {
     gain = bowling.maidens - replay.before.bowlers[player].maidens
-    listed = maiden_changes(replay).filter(change => change.player == player)
+    listed = traced_maidens(replay).filter(((change, _)) => change.player == player)
     expect listed.size == one_if(gain != 0)
-    for change in listed {
-      expect shift(change.causes, :maiden) == gain
+    for (_, causes) in listed {
+      expect shift(causes, :maiden) == gain
 
       // A maiden can't be its own reason.
-      expect change.causes[0].reasons != [:maiden]
+      expect causes[0].reasons != [:maiden]
     }
   }
 }
@@ -284,8 +285,8 @@ test "a change in maidens lists the balls that had a part in it, and no others" 
   counts = any_table(edit rng)
   for _ in 0..10 {
     replay = Replay.of(any_recorded_innings(edit rng, "1"), counts)
-    for change in maiden_changes(replay) {
-      expect outline(change.causes) == model_maiden_causes(replay, change.player)
+    for (change, causes) in traced_maidens(replay) {
+      expect outline(causes) == model_maiden_causes(replay, change.player)
     }
   }
 }
@@ -297,8 +298,8 @@ test "a maiden that's lost to miscounted deliveries names each of them" (seed: I
   counts = any_table(edit rng)
   for _ in 0..10 {
     replay = Replay.of(by_old_count(edit rng, any_innings(edit rng, "1")), counts)
-    for change in maiden_changes(replay) {
-      named = change.causes.filter(cause => cause.reasons.has(:counted)).map(cause => cause.ball)
+    for (change, causes) in traced_maidens(replay) {
+      named = causes.filter(cause => cause.reasons.has(:counted)).map(cause => cause.ball)
       for at, ball in replay.balls {
         is_lost = ball.before.ends_maiden and not ball.after.ends_maiden
         if not is_lost or ball.delivery.bowler != change.player { continue }
@@ -329,7 +330,7 @@ fn any_settled_overs(edit rng: random.Rng) -> List<Delivery> {
 
 fn maiden_traces(deliveries: [Delivery]) -> Map<Text, List<Text>> {
   replay = Replay.of(Innings { name: "1", deliveries }, standard_table())
-  Map.of(maiden_changes(replay), change => (change.player, outline(change.causes)))
+  Map.of(traced_maidens(replay), ((change, causes)) => (change.player, outline(causes)))
 }
 
 test "earlier overs that are settled make no difference to a maiden's trace" (seed: Int) {
@@ -398,9 +399,9 @@ test "an award only blames balls that moved the old winner's points or the new o
     replay = Replay.of(any_recorded_innings(edit rng, "1"), counts)
     change = award_change(replay) else continue
     winners = [change.before, change.after]
-    maiden_causes = maiden_changes(replay)
-      .filter(maidens => winners.has(maidens.player))
-      .flat_map(maidens => maidens.causes)
+    maiden_causes = traced_maidens(replay)
+      .filter(((maidens, _)) => winners.has(maidens.player))
+      .flat_map(((_, causes)) => causes)
 
     added = takeover_lines([replay], winners)
     expect lists_each_ball_once(change.causes) and counted_lines(change.causes).has_all(added)

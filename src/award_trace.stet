@@ -1,0 +1,53 @@
+// Finds an innings' or a match's award that changed, and the balls that changed it.
+import ./award { Award, best_in_total, best_player, bowling_points, player_of_the_match }
+import ./cause { Cause, merge_by_ball }
+import ./maiden_trace { MaidenTracer, maiden_changes }
+import ./replay { OldCard, Replay }
+
+pub data AwardChange { before: Text, after: Text, causes: List<Cause> }
+
+// Both scorers award the same points and break ties alike. So the award only moves if the old
+// winner's points or the new winner's have changed.
+pub fn award_change(innings: Replay) -> AwardChange? {
+  before = innings.before.best_player else panic("an innings has a delivery")
+  after = best_player(innings.after)?.player else panic("an innings has a delivery")
+  trace_award(before, after, player => points_causes(innings, player))
+}
+
+// The old code has no award for a match, so its player is picked from its two cards by the new
+// rule.
+pub fn match_award_change(first: Replay, second: Replay) -> AwardChange? {
+  before = best_in_total(old_points(first.before) + old_points(second.before))?.player
+    else panic("an innings has a delivery")
+  after =
+    player_of_the_match(first.after, second.after)?.player else panic("an innings has a delivery")
+  trace_award(before, after, player => points_causes(first, player) + points_causes(second, player))
+}
+
+fn old_points(card: OldCard) -> List<Award> {
+  batters = card.batters.map((player, figures) => Award { player, points: figures.runs })
+  bowlers = card.bowlers.map((player, figures) => Award {
+    player,
+    points: bowling_points(figures.maidens, figures.wickets),
+  })
+
+  batters + bowlers
+}
+
+fn trace_award(before: Str, after: Str, causes_for: fn(Str) -> List<Cause>) -> AwardChange? {
+  if before == after { return none }
+  AwardChange { before, after, causes: merge_by_ball(causes_for(before) + causes_for(after)) }
+}
+
+fn points_causes(innings: Replay, player: Str) -> List<Cause> {
+  var causes = innings.balls.filter_map(ball => {
+    if ball.delivery.batter == player { return Cause.of(ball, [:runs]) }
+    if ball.delivery.bowler == player { Cause.of(ball, [:credited]) } else { none }
+  })
+
+  if maiden_changes(innings).first_where(change => change.player == player) is some(maidens) {
+    causes.append(MaidenTracer.of(innings.balls).causes(maidens))
+  }
+
+  causes
+}

@@ -1,0 +1,81 @@
+import ./samples { dots, outline, replay_of, spells }
+
+pub fn traced_maidens(replay: Replay) -> List<(MaidenChange, List<Cause>)> {
+  tracer = MaidenTracer.of(replay.balls)
+  maiden_changes(replay).map(change => (change, tracer.causes(change)))
+}
+
+fn maidens(rows: [Text]) -> List<Text> {
+  traced_maidens(replay_of(rows)).map(
+    ((
+      change,
+      causes,
+    )) => "{change.player} {change.before} to {change.after}: {outline(causes).join(", ")}"
+  )
+}
+
+const wide: List<Text> = ["Zed,Ann,wide,0,,"]
+const bye: List<Text> = ["Zed,Ann,bye,1,,"]
+const single: List<Text> = ["Zed,Ann,fair,1,,"]
+
+test "a maiden that a bye spoiled is traced to that bye, and not to one in another over" {
+  expect maidens(bye + single + dots(4) + bye + dots(5)) == ["Zed 0 to 1: 8 conceded, 13 maiden"]
+}
+
+test "a maiden that the old code missed is traced to a wide in an earlier over" {
+  expect maidens(wide + dots(5) + single + dots(6)) == ["Zed 0 to 1: 2 counted, 14 maiden"]
+}
+
+test "while the overs are out of step, byes are only blamed if they're in the maiden" {
+  spoiled_over = bye + single + dots(4)
+  expect maidens(wide + spoiled_over + bye + dots(5))
+    == ["Zed 0 to 1: 2 counted, 9 conceded, 14 maiden"]
+
+  expect maidens(wide + spoiled_over + dots(11) + single)
+    == ["Zed 2 to 1: 2 counted, 13 maiden, 14 maiden, 19 maiden"]
+}
+
+test "a maiden that never was is traced to the wide that put the overs out of step" {
+  expect maidens(wide + dots(11) + single) == ["Zed 1 to 0: 2 counted, 13 maiden"]
+}
+
+test "wides aren't blamed once the overs are back in step" {
+  six_wides = wide + wide + wide + wide + wide + wide
+  expect maidens(six_wides + single + dots(5) + bye + dots(5))
+    == ["Zed 0 to 1: 14 conceded, 19 maiden"]
+}
+
+test "a maiden made from parts of two overs is traced to those parts" {
+  expect maidens(dots(1) + dots(5, "Yan") + dots(5) + single)
+    == ["Zed 1 to 0: 2 shared_over, 12 maiden"]
+}
+
+test "shared overs aren't blamed once the bowler's parts of them make a whole over" {
+  shared_over = single + single + single + dots(2, "Yan") + ["Yan,Ann,fair,1,,"]
+  expect maidens(shared_over + shared_over + bye + dots(5))
+    == ["Zed 0 to 1: 14 conceded, 19 maiden"]
+}
+
+// The lines that the first changed count of maidens blames for advancing the over, or not.
+fn miscounts(text: Str) -> List<Int> {
+  (_, causes) = traced_maidens(replay_of(spells(text)))[0]
+  causes.filter(cause => cause.reasons.has(:counted)).map(cause => cause.ball.delivery.line)
+}
+
+test "a takeover adds a wide only if it comes straight after the old count ends an over" {
+  expect miscounts("X:w44444 Z:000000") == [2]
+  expect miscounts("X:ww4444n Z:000000").is_empty()
+  expect miscounts("X:www4444 Z:000000").is_empty()
+}
+
+test "a takeover that comes after the maiden adds the wides before it, and no later ones" {
+  expect miscounts("X:44 Z:000000 X:4w44 Y:w4") == [11]
+}
+
+test "a wide that's behind several takeovers is listed once" {
+  expect miscounts("X:w44444 Z:000000 X:4w4444 Z:000000 X:444444") == [2, 15]
+}
+
+test "a maiden that only ends on another ball isn't a change" {
+  expect maidens(wide + dots(12)).is_empty()
+}
