@@ -34,12 +34,9 @@ pub fn AverageTracer.new() -> AverageTracer { AverageTracer { season: Season.new
 
 pub fn AverageTracer.add(edit self, innings: Replay) {
   @season.add(innings.after)
-  for player, figures in innings.before.batters {
-    @batters.get_or_insert(player, History {}).old_figures.push(figures)
-  }
-
-  for player, figures in innings.before.bowlers {
-    @bowlers.get_or_insert(player, History {}).old_figures.push(figures)
+  for player, figures in innings.before.players {
+    edit histories = if innings.after.batters.has(player) { @batters } else { @bowlers }
+    histories.get_or_insert(player, History {}).old_figures.push(figures)
   }
 
   for ball in innings.balls {

@@ -25,13 +25,10 @@ pub fn match_award_change(first: Replay, second: Replay) -> AwardChange? {
 }
 
 fn old_points(card: OldCard) -> List<Award> {
-  batters = card.batters.map((player, figures) => Award { player, points: figures.runs })
-  bowlers = card.bowlers.map((player, figures) => Award {
+  card.players.map((player, figures) => Award {
     player,
-    points: bowling_points(figures.maidens, figures.wickets),
+    points: figures.runs + bowling_points(figures.maidens, figures.wickets),
   })
-
-  batters + bowlers
 }
 
 fn trace_award(before: Str, after: Str, causes_for: fn(Str) -> List<Cause>) -> AwardChange? {

@@ -83,7 +83,7 @@ fn player_change(played: Match, all_innings: [Innings], counts: Table) -> AwardC
 fn heading(innings: Replay) -> Text {
   before = innings.before
   after = innings.after
-  old_runs = before.batters.values().sum(figures => figures.runs)
+  old_runs = before.players.values().sum(figures => figures.runs)
   new_runs = after.batters.values().sum(batting => batting.runs)
   old_overs = "{before.overs / 10}.{before.overs % 10}"
   "Innings {innings.name}\n"

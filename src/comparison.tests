@@ -143,11 +143,7 @@ test "every changed average is listed, and its balls explain all of the change" 
 
   changes = tracer.changes()
   for player in totals.batters.keys() + totals.bowlers.keys() {
-    before = OldScorecard.season(
-      replays.filter_map(
-        replay => replay.before.batters.get(player) else replay.before.bowlers.get(player)
-      )
-    )
+    before = OldScorecard.season(replays.filter_map(replay => replay.before.players.get(player)))
 
     for (measure, old_hundredths, after) in [
       (Measure.batting_average, before.batting_average, totals.batting(player).average()),
@@ -171,7 +167,7 @@ test "every changed count of maidens is listed, with a reason for each maiden" (
   counts = any_table(edit rng)
   replay = Replay.of(any_innings(edit rng, "1"), counts)
   for player, bowling in replay.after.bowlers {
-    gain = bowling.maidens - replay.before.bowlers[player].maidens
+    gain = bowling.maidens - replay.before.players[player].maidens
     listed = traced_maidens(replay).filter(((change, _)) => change.player == player)
     expect listed.size == one_if(gain != 0)
     for (_, causes) in listed {
@@ -194,7 +190,7 @@ test "every changed award is listed, and its balls explain both winners' points"
 
   expect not change.causes.is_empty()
   for player in [change.before, change.after] {
-    before = replay.before.batters.get(player) else replay.before.bowlers[player]
+    before = replay.before.players[player]
     batted = change.causes.filter(cause => cause.ball.delivery.batter == player)
     bowled = change.causes.filter(cause => cause.ball.delivery.bowler == player)
     expect before.runs + shift(batted, :runs) == replay.after.batting(player).runs
@@ -248,7 +244,7 @@ fn is_miscounted(ball: Ball) -> Bool { ball.before.advances_over != ball.after.a
 
 // The lines that NOTES.md adds to those, for the takeovers in their overs.
 fn model_takeover_lines(replay: Replay, player: Str) -> Set<Int> {
-  if replay.before.bowlers.get(player)?.maidens == replay.after.bowlers.get(player)?.maidens {
+  if replay.before.players.get(player)?.maidens == replay.after.bowlers.get(player)?.maidens {
     return Set()
   }
 
@@ -433,7 +429,7 @@ fn as_reply(innings: Innings, first_line: Int) -> Innings {
 
 fn old_match_points(replays: [Replay], player: Str) -> Int {
   replays
-    .filter_map(replay => replay.before.batters.get(player) else replay.before.bowlers.get(player))
+    .filter_map(replay => replay.before.players.get(player))
     .sum(figures => figures.runs + 10 * figures.maidens + 20 * figures.wickets)
 }
 

@@ -6,9 +6,9 @@ import ./takeovers { Takeovers }
 pub data MaidenChange { player: Text, before: Int, after: Int }
 
 pub fn maiden_changes(innings: Replay) -> List<MaidenChange> {
-  innings.before.bowlers.filter_map((player, figures) => {
-    before = figures.maidens
-    after = innings.after.bowling(player).maidens
+  innings.after.bowlers.filter_map((player, bowling) => {
+    before = innings.before.players[player].maidens
+    after = bowling.maidens
     if before == after { none } else { MaidenChange { player, before, after } }
   })
 }

@@ -28,9 +28,8 @@ pub fn Ball.number(self) -> Text { "{@over()}.{@balls_before % balls_per_over + 
 pub data OldCard {
   total: Int,
   extras: Int,
-  overs: Int,  // without its point
-  batters: Map<Text, Figures>,
-  bowlers: Map<Text, Figures>,
+  overs: Int,                   // without its point
+  players: Map<Text, Figures>,  // each is a batter or a bowler, and never both
   best_player: Text?,
 }
 
@@ -38,8 +37,10 @@ pub data Replay { name: Text, before: OldCard, after: Card, balls: List<Ball> }
 
 pub fn Replay.of(innings: Innings, counts: Table) -> Replay {
   after = scoring.score(innings.deliveries, counts)
-  (before, old_effects) =
-    score_with_old_code(innings.deliveries, after.batters.keys(), after.bowlers.keys())
+
+  // The batters go first on the old card, so that it breaks a tie for an award as the new one does.
+  names = after.batters.keys() + after.bowlers.keys()
+  (before, old_effects) = score_with_old_code(innings.deliveries, names)
 
   var balls = List<Ball>(), balls_before = 0
   for at, delivery in innings.deliveries {
@@ -60,19 +61,13 @@ pub fn Replay.of(innings: Innings, counts: Table) -> Replay {
   Replay { name: innings.name, before, after, balls }
 }
 
-// The batters go first on the old card, so that it breaks a tie for the award as the new code does.
-fn score_with_old_code(
-  deliveries: [Delivery],
-  batters: [Text],
-  bowlers: [Text],
-) -> (OldCard, List<Effect>) {
-  batter_ids = positions(batters, 0)
-  bowler_ids = positions(bowlers, batters.size)
-  names = batters + bowlers
+fn score_with_old_code(deliveries: [Delivery], names: [Text]) -> (OldCard, List<Effect>) {
+  var ids = Map<Text, Size>()
+  for id, name in names { ids[name] = id }
   balls = deliveries.map(delivery => old_scorecard.Ball {
-    bowler: bowler_ids[delivery.bowler],
-    batter: batter_ids[delivery.batter],
-    out: delivery.wicket.map(wicket => batter_ids[wicket.player]),
+    bowler: ids[delivery.bowler],
+    batter: ids[delivery.batter],
+    out: delivery.wicket.map(wicket => ids[wicket.player]),
     kind: delivery.kind,
     runs: delivery.runs,
   })
@@ -82,18 +77,11 @@ fn score_with_old_code(
     total: card.total,
     extras: card.extras,
     overs: card.overs,
-    batters: Map.of(batters, name => (name, card.players[batter_ids[name]])),
-    bowlers: Map.of(bowlers, name => (name, card.players[bowler_ids[name]])),
+    players: Map.of(names, name => (name, card.players[ids[name]])),
     best_player: card.best_player.map(id => names[id]),
   }
 
   (old_card, card.effects)
-}
-
-fn positions(names: [Text], first: Size) -> Map<Text, Size> {
-  var by_name = Map<Text, Size>()
-  for at, name in names { by_name[name] = first + at }
-  by_name
 }
 
 fn mark_shared_overs(edit balls: [Ball]) {

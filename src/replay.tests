@@ -23,10 +23,11 @@ test "a wide's old and new effects are side by side" {
   }
 }
 
-test "the old card has the players' names" {
+test "the old card has the players' names, with the batters first" {
   card = replay_of(["Zed,Ann,fair,3,,", "Yan,Bob,fair,0,run_out,Ann"]).before
-  expect card.batters["Ann"] == Figures { runs: 3, balls_faced: 1, outs: 1 }
-  expect card.bowlers["Yan"] == Figures { overs: 1, wickets: 1 }
+  expect card.players.keys() == ["Ann", "Bob", "Zed", "Yan"]
+  expect card.players["Ann"] == Figures { runs: 3, balls_faced: 1, outs: 1 }
+  expect card.players["Yan"] == Figures { overs: 1, wickets: 1 }
   expect card.best_player == "Yan"
 }
 
