@@ -1,76 +1,65 @@
-// Compares the old figures with the new ones, and writes the report.
-import unicode
-import ./average_trace { AverageTracer, Measure }
+// Compares the old figures with the new ones, and counts those that changed.
+import ./average_trace { AverageChange, AverageTracer, Measure }
 import ./award_trace { AwardChange, award_change, match_award_change }
-import ./cause { Cause, Reason }
 import ./counting { Table }
-import ./delivery { Delivery, Innings }
-import ./figures { Average, overs_text }
-import ./maiden_trace { MaidenTracer, maiden_changes }
+import ./delivery { Innings }
+import ./maiden_trace { MaidenChange, maiden_changes }
 import ./matches { Match }
-import ./replay { Ball, Replay }
+import ./replay { Replay }
 
-// Passes the report to `print` a piece at a time, and returns its summary. If that's all that's
-// wanted, the maidens aren't traced.
+// Every innings has a section. A match or the averages only have one if something changed.
+pub type Section =
+  | innings(replay: Replay, maidens: List<MaidenChange>, award: AwardChange?)
+  | player_of_the_match(match_name: Text, change: AwardChange)
+  | averages(changes: List<AverageChange>)
+
+// How much was compared, and how many figures of each kind changed.
+pub data Summary {
+  innings: Int,
+  deliveries: Int,
+  maidens: Int,
+  best_players: Int,
+  players_of_the_match: Int?,  // none without a file of matches
+  averages: Map<Measure, Int>,
+}
+
+// Passes each section to `visit` in the report's order, so that they're never all in memory.
 pub fn compare<E>(
   all_innings: [Innings],
   all_matches: [Match]?,
   counts: Table,
-  is_summary: Bool,
-  print: fn(Str) fails E,
-) -> Text {
-  var averages = AverageTracer.new(), maidens = 0, awards = 0
+  visit: fn(Section) fails E,
+) -> Summary {
+  var tracer = AverageTracer.new(), maidens = 0, best_players = 0, players_of_the_match = 0
   for innings in all_innings {
     replay = Replay.of(innings, counts)
-    averages.add(replay)
-    print(heading(replay))
-    changed_maidens = maiden_changes(replay)
-    maidens += changed_maidens.size
-    if not is_summary {
-      tracer = MaidenTracer.of(replay.balls)
-      for change in changed_maidens {
-        print("  Maidens by {change.player}: {change.before} -> {change.after}\n")
-        print(causes_text(tracer.causes(change)))
-      }
-    }
-
-    if award_change(replay) is some(change) {
-      awards += 1
-      print("  Best player: {change.before} -> {change.after}\n")
-      print(causes_text(change.causes))
-    }
-
-    print("\n")
+    tracer.add(replay)
+    changes = maiden_changes(replay)
+    award = award_change(replay)
+    maidens += changes.size
+    if award is not none { best_players += 1 }
+    visit(:innings(replay, changes, award))
   }
 
-  var match_awards = 0
   for played in all_matches else [] {
     change = player_change(played, all_innings, counts) else continue
-    match_awards += 1
-    print("Match {played.fixture.name}\n")
-    print("  Player of the match: {change.before} -> {change.after}\n")
-    print("{causes_text(change.causes)}\n")
+    players_of_the_match += 1
+    visit(:player_of_the_match(played.fixture.name, change))
   }
 
-  average_changes = averages.changes()
-  if not average_changes.is_empty() { print("All innings\n") }
-  for change in average_changes {
-    values = "{value_text(change.before)} -> {value_text(change.after)}"
-    print("  {change.measure.title} of {change.player}: {values}\n")
-    print(causes_text(change.causes))
+  changes = tracer.changes()
+  averages =
+    Map.of(Measure.all, measure => (measure, changes.count(change => change.measure == measure)))
+  if not changes.is_empty() { visit(:averages(changes)) }
+
+  Summary {
+    innings: all_innings.size,
+    deliveries: all_innings.sum(innings => innings.deliveries.size),
+    maidens,
+    best_players,
+    players_of_the_match: if all_matches is none { none } else { players_of_the_match },
+    averages,
   }
-
-  if not average_changes.is_empty() { print("\n") }
-
-  var rows: List<List<Text>> = [["  Maidens", "{maidens}"], ["  Best player", "{awards}"]]
-  if all_matches is not none { rows.push(["  Player of the match", "{match_awards}"]) }
-  for measure in Measure.all {
-    rows.push(["  {measure.title}", "{average_changes.count(change => change.measure == measure)}"])
-  }
-
-  ball_count = all_innings.sum(innings => innings.deliveries.size)
-  "Figures that changed in {all_innings.size} innings, of {ball_count.with_noun("delivery", "deliveries")}\n"
-    + unicode.format_table(rows, [:left, :right])
 }
 
 // The innings are replayed again, since keeping each replay until its match would cost much memory.
@@ -78,53 +67,4 @@ fn player_change(played: Match, all_innings: [Innings], counts: Table) -> AwardC
   if played.outcome is :no_result { return none }
   replays = played.fixture.innings.map(at => Replay.of(all_innings[at], counts))
   match_award_change(replays[0], replays[1])
-}
-
-fn heading(innings: Replay) -> Text {
-  before = innings.before
-  after = innings.after
-  old_runs = before.players.values().sum(figures => figures.runs)
-  new_runs = after.batters.values().sum(batting => batting.runs)
-  old_overs = "{before.overs / 10}.{before.overs % 10}"
-  "Innings {innings.name}\n"
-    + "  Old: {before.total} in {old_overs} overs (batters {old_runs}, extras {before.extras})\n"
-    + "  New: {after.total} in {overs_text(after.balls)} overs (batters {new_runs}, extras {after.extras})\n"
-}
-
-fn value_text(average: Average?) -> Text { average.map(known => known.text()) else "none" }
-
-fn causes_text(causes: [Cause]) -> Text {
-  var text = ""
-  for cause in causes {
-    ball = cause.ball
-    place = "line {ball.delivery.line}, innings {ball.innings}, ball {ball.number()}"
-    reasons = cause.reasons.map(reason => reason_text(reason, ball)).join("; ")
-    text.add("    {place}, {delivery_text(ball.delivery)}: {reasons}\n")
-  }
-
-  text
-}
-
-fn delivery_text(delivery: Delivery) -> Text {
-  var text = "{delivery.bowler} to {delivery.batter}, {delivery.kind.name} {delivery.runs}"
-  if delivery.wicket is some(wicket) { text.add(", {wicket.player} {wicket.how.name}") }
-  text
-}
-
-fn reason_text(reason: Reason, ball: Ball) -> Text {
-  after = ball.after
-  match reason {
-    :runs => "batter's runs {ball.before.runs} -> {after.runs}"
-    :faced => "{now_or_no_longer(after.is_faced)} a ball faced"
-    :counted => "{now_or_no_longer(after.advances_over)} advances the over"
-    :tenth => "was taken for a tenth of an over"
-    :conceded => "runs conceded {ball.before.conceded} -> {after.conceded}"
-    :credited => "{now_or_no_longer(after.is_credited)} the bowler's wicket"
-    :shared_over => "in an over that bowlers shared"
-    :maiden => "{now_or_no_longer(after.ends_maiden)} ends a maiden"
-  }
-}
-
-fn now_or_no_longer(is_so_now: Bool) -> Str {
-  if is_so_now { "now" } else { "no longer" }
 }

@@ -2,11 +2,13 @@
 // make.
 import random
 import ./award { best_player, player_of_the_match }
+import ./cause { Cause, Reason }
 import ./counting { Rule }
-import ./delivery { Dismissal, Kind, Wicket }
-import ./figures { Batting, Bowling }
+import ./delivery { Delivery, Dismissal, Kind, Wicket }
+import ./figures { Average, Batting, Bowling }
 import ./maiden_trace { traced_maidens }
 import ./old_scorecard { Figures, OldScorecard }
+import ./replay { Ball }
 import ./samples { any_table, outline, standard_table }
 import ./scoring { score }
 import ./season

@@ -5,6 +5,7 @@ import system
 import ./ball_log
 import ./card_report
 import ./comparison
+import ./comparison_report
 import ./counting { Table }
 import ./delivery { Innings }
 import ./fixtures
@@ -143,15 +144,11 @@ fn print_comparison(file: cli.File?, options: CompareOptions) {
   source = file?.text() else "the made-up innings"
   all_matches = options.matches.map(named => read_matches(named, all_innings, source, counts))
   io.with_stdout(print => {
-    summary = comparison.compare(
-      all_innings,
-      all_matches,
-      counts,
-      options.summary,
-      text => if not options.summary { print(text) },
-    )
+    summary = comparison.compare(all_innings, all_matches, counts, section => {
+      if not options.summary { comparison_report.print_section(section, print) }
+    })
 
-    print(summary)
+    print(comparison_report.summary_text(summary))
   })
 }
 

@@ -1,0 +1,107 @@
+// What changed and why, laid out for people to read.
+import unicode
+import ./average_trace { AverageChange }
+import ./award_trace { AwardChange }
+import ./cause { Cause, Reason }
+import ./comparison { Section, Summary }
+import ./delivery { Delivery }
+import ./figures { Average, overs_text }
+import ./maiden_trace { MaidenChange, MaidenTracer }
+import ./replay { Ball, Replay }
+
+// A section can be very long, so it's passed to `print` a change at a time.
+pub fn print_section<E>(section: Section, print: fn(Str) fails E) {
+  match section {
+    :innings(replay, maidens, award) => {
+      print(innings_heading(replay))
+      tracer = MaidenTracer.of(replay.balls)
+      for change in maidens { print(maidens_text(change, tracer.causes(change))) }
+      if award is some(change) { print(award_text("Best player", change)) }
+    }
+    :player_of_the_match(name, change) => {
+      print("Match {name}\n")
+      print(award_text("Player of the match", change))
+    }
+    :averages(changes) => {
+      print("All innings\n")
+      for change in changes { print(average_change_text(change)) }
+    }
+  }
+
+  print("\n")
+}
+
+pub fn summary_text(summary: Summary) -> Text {
+  var rows: List<List<Text>> = [
+    ["  Maidens", "{summary.maidens}"],
+    ["  Best player", "{summary.best_players}"],
+  ]
+  if summary.players_of_the_match is some(count) { rows.push(["  Player of the match", "{count}"]) }
+  for measure, count in summary.averages { rows.push(["  {measure.title}", "{count}"]) }
+
+  deliveries = summary.deliveries.with_noun("delivery", "deliveries")
+  "Figures that changed in {summary.innings} innings, of {deliveries}\n"
+    + unicode.format_table(rows, [:left, :right])
+}
+
+fn innings_heading(innings: Replay) -> Text {
+  before = innings.before
+  after = innings.after
+  old_runs = before.players.values().sum(figures => figures.runs)
+  new_runs = after.batters.values().sum(batting => batting.runs)
+  old_overs = "{before.overs / 10}.{before.overs % 10}"
+  "Innings {innings.name}\n"
+    + "  Old: {before.total} in {old_overs} overs (batters {old_runs}, extras {before.extras})\n"
+    + "  New: {after.total} in {overs_text(after.balls)} overs (batters {new_runs}, extras {after.extras})\n"
+}
+
+fn maidens_text(change: MaidenChange, causes: [Cause]) -> Text {
+  change_text("Maidens by {change.player}", "{change.before}", "{change.after}", causes)
+}
+
+fn award_text(title: Str, change: AwardChange) -> Text {
+  change_text(title, change.before, change.after, change.causes)
+}
+
+fn average_change_text(change: AverageChange) -> Text {
+  title = "{change.measure.title} of {change.player}"
+  change_text(title, value_text(change.before), value_text(change.after), change.causes)
+}
+
+fn value_text(average: Average?) -> Text { average.map(known => known.text()) else "none" }
+
+fn change_text(title: Str, old_value: Str, new_value: Str, causes: [Cause]) -> Text {
+  var text = "  {title}: {old_value} -> {new_value}\n"
+  for cause in causes {
+    ball = cause.ball
+    place = "line {ball.delivery.line}, innings {ball.innings}, ball {ball.number()}"
+    reasons = cause.reasons.map(reason => reason_text(reason, ball)).join("; ")
+    text.add("    {place}, {delivery_text(ball.delivery)}: {reasons}\n")
+  }
+
+  text
+}
+
+fn delivery_text(delivery: Delivery) -> Text {
+  var text = "{delivery.bowler} to {delivery.batter}, {delivery.kind.name} {delivery.runs}"
+  if delivery.wicket is some(wicket) { text.add(", {wicket.player} {wicket.how.name}") }
+  text
+}
+
+fn reason_text(reason: Reason, ball: Ball) -> Text {
+  after = ball.after
+  match reason {
+    :runs => "batter's runs {ball.before.runs} -> {after.runs}"
+    :faced => "{now_or_no_longer(after.is_faced)} a ball faced"
+    :counted => "{now_or_no_longer(after.advances_over)} advances the over"
+    :tenth => "was taken for a tenth of an over"
+    :conceded => "runs conceded {ball.before.conceded} -> {after.conceded}"
+    :credited => "{now_or_no_longer(after.is_credited)} the bowler's wicket"
+    :shared_over => "in an over that bowlers shared"
+    :maiden => "{now_or_no_longer(after.ends_maiden)} ends a maiden"
+  }
+}
+
+fn now_or_no_longer(is_so_now: Bool) -> Str {
+  if is_so_now { "now" } else { "no longer" }
+}
