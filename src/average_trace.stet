@@ -16,8 +16,8 @@ pub table Measure | title: Str        | reasons: [Reason] {
 pub data AverageChange {
   player: Text,
   measure: Measure,
-  before: Average?,
-  after: Average?,
+  old_average: Average?,
+  new_average: Average?,
   causes: List<Cause>,
 }
 
@@ -33,9 +33,9 @@ pub type AverageTracer {
 pub fn AverageTracer.new() -> AverageTracer { AverageTracer { season: Season.new() } }
 
 pub fn AverageTracer.add(edit self, innings: Replay) {
-  @season.add(innings.after)
-  for player, figures in innings.before.players {
-    edit histories = if innings.after.batters.has(player) { @batters } else { @bowlers }
+  @season.add(innings.new_card)
+  for player, figures in innings.old_card.players {
+    edit histories = if innings.new_card.batters.has(player) { @batters } else { @bowlers }
     histories.get_or_insert(player, History {}).old_figures.push(figures)
   }
 
@@ -57,17 +57,23 @@ fn affects(measures: [Measure], ball: Ball) -> Bool {
 pub fn AverageTracer.changes(self) -> List<AverageChange> {
   var changes = List<AverageChange?>()
   for player, history in @batters {
-    before = OldScorecard.season(history.old_figures)
-    after = @season.batting(player)
-    changes.push(history.change(player, :batting_average, before.batting_average, after.average()))
-    changes.push(history.change(player, :strike_rate, before.strike_rate, after.strike_rate()))
+    old_season = OldScorecard.season(history.old_figures)
+    batting = @season.batting(player)
+    changes.push(
+      history.change(player, :batting_average, old_season.batting_average, batting.average())
+    )
+    changes.push(
+      history.change(player, :strike_rate, old_season.strike_rate, batting.strike_rate())
+    )
   }
 
   for player, history in @bowlers {
-    before = OldScorecard.season(history.old_figures)
-    after = @season.bowling(player)
-    changes.push(history.change(player, :bowling_average, before.bowling_average, after.average()))
-    changes.push(history.change(player, :economy, before.economy, after.economy()))
+    old_season = OldScorecard.season(history.old_figures)
+    bowling = @season.bowling(player)
+    changes.push(
+      history.change(player, :bowling_average, old_season.bowling_average, bowling.average())
+    )
+    changes.push(history.change(player, :economy, old_season.economy, bowling.economy()))
   }
 
   changes.filter_map(change => change)
@@ -78,10 +84,10 @@ fn History.change(
   player: Str,
   measure: Measure,
   old_hundredths: Size?,
-  after: Average?,
+  new_average: Average?,
 ) -> AverageChange? {
-  before = old_hundredths.map(hundredths => Average.units(hundredths))
-  if before == after { return none }
+  old_average = old_hundredths.map(hundredths => Average.units(hundredths))
+  if old_average == new_average { return none }
   causes = @balls.filter_map(ball => Cause.of(ball, measure.reasons))
-  AverageChange { player, measure, before, after, causes }
+  AverageChange { player, measure, old_average, new_average, causes }
 }

@@ -5,7 +5,7 @@ fn changes(all_innings: [List<Text>]) -> List<Text> {
   var tracer = AverageTracer.new()
   for rows in all_innings { tracer.add(replay_of(rows)) }
   tracer.changes().map(change => {
-    averages = "{average_text(change.before)} to {average_text(change.after)}"
+    averages = "{average_text(change.old_average)} to {average_text(change.new_average)}"
     "{change.player} {change.measure.name} {averages}: {outline(change.causes).join(", ")}"
   })
 }

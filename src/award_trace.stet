@@ -4,24 +4,28 @@ import ./cause { Cause, merge_by_ball }
 import ./maiden_trace { MaidenTracer, maiden_changes }
 import ./replay { OldCard, Replay }
 
-pub data AwardChange { before: Text, after: Text, causes: List<Cause> }
+pub data AwardChange { old_winner: Text, new_winner: Text, causes: List<Cause> }
 
 // Both scorers award the same points and break ties alike. So the award only moves if the old
 // winner's points or the new winner's have changed.
 pub fn award_change(innings: Replay) -> AwardChange? {
-  before = innings.before.best_player else panic("an innings has a delivery")
-  after = best_player(innings.after)?.player else panic("an innings has a delivery")
-  trace_award(before, after, player => points_causes(innings, player))
+  old_winner = innings.old_card.best_player else panic("an innings has a delivery")
+  new_winner = best_player(innings.new_card)?.player else panic("an innings has a delivery")
+  trace_award(old_winner, new_winner, player => points_causes(innings, player))
 }
 
 // The old code has no award for a match, so its player is picked from its two cards by the new
 // rule.
 pub fn match_award_change(first: Replay, second: Replay) -> AwardChange? {
-  before = best_in_total(old_points(first.before) + old_points(second.before))?.player
+  old_winner = best_in_total(old_points(first.old_card) + old_points(second.old_card))?.player
     else panic("an innings has a delivery")
-  after =
-    player_of_the_match(first.after, second.after)?.player else panic("an innings has a delivery")
-  trace_award(before, after, player => points_causes(first, player) + points_causes(second, player))
+  new_winner = player_of_the_match(first.new_card, second.new_card)?.player
+    else panic("an innings has a delivery")
+  trace_award(
+    old_winner,
+    new_winner,
+    player => points_causes(first, player) + points_causes(second, player),
+  )
 }
 
 fn old_points(card: OldCard) -> List<Award> {
@@ -31,9 +35,14 @@ fn old_points(card: OldCard) -> List<Award> {
   })
 }
 
-fn trace_award(before: Str, after: Str, causes_for: fn(Str) -> List<Cause>) -> AwardChange? {
-  if before == after { return none }
-  AwardChange { before, after, causes: merge_by_ball(causes_for(before) + causes_for(after)) }
+fn trace_award(
+  old_winner: Str,
+  new_winner: Str,
+  causes_for: fn(Str) -> List<Cause>,
+) -> AwardChange? {
+  if old_winner == new_winner { return none }
+  causes = merge_by_ball(causes_for(old_winner) + causes_for(new_winner))
+  AwardChange { old_winner, new_winner, causes }
 }
 
 fn points_causes(innings: Replay, player: Str) -> List<Cause> {

@@ -1,8 +1,9 @@
 import ./samples { dots, innings_of, outline, replay_of, spells, standard_table }
 
 fn award(rows: [Text]) -> Text? {
-  award_change(replay_of(rows))
-    .map(change => "{change.before} to {change.after}: {outline(change.causes).join(", ")}")
+  award_change(replay_of(rows)).map(
+    change => "{change.old_winner} to {change.new_winner}: {outline(change.causes).join(", ")}"
+  )
 }
 
 test "an award that a run-out won is traced to it" {
@@ -26,7 +27,7 @@ test "a ball that changes both winners' points is listed once" {
 test "a wide that's behind both winners' maidens is listed once, and so is its reason" {
   change =
     award_change(replay_of(spells("X:w00001 Z:000000 Y:0b0000b00000b"))) else panic("it moves")
-  expect change.before == "Z" and change.after == "Y"
+  expect change.old_winner == "Z" and change.new_winner == "Y"
   expect outline(change.causes[..2]) == ["2 counted", "8 shared_over"]
 }
 
@@ -36,8 +37,9 @@ test "both scorers break a tie alike" {
 
 fn match_award(first: [Text], second: [Text]) -> Text? {
   replays = innings_of(first, second).map(innings => Replay.of(innings, standard_table()))
-  match_award_change(replays[0], replays[1])
-    .map(change => "{change.before} to {change.after}: {outline(change.causes).join(", ")}")
+  match_award_change(replays[0], replays[1]).map(
+    change => "{change.old_winner} to {change.new_winner}: {outline(change.causes).join(", ")}"
+  )
 }
 
 test "a player of the match is traced to both players' balls in both innings, and nobody else's" {

@@ -7,14 +7,14 @@ pub data Cause { ball: Ball, reasons: List<Reason> }
 
 pub fn applies(reason: Reason, ball: Ball) -> Bool {
   match reason {
-    :runs => ball.before.runs != ball.after.runs
-    :faced => ball.before.is_faced != ball.after.is_faced
-    :counted => ball.before.advances_over != ball.after.advances_over
+    :runs => ball.old_effect.runs != ball.new_effect.runs
+    :faced => ball.old_effect.is_faced != ball.new_effect.is_faced
+    :counted => ball.old_effect.advances_over != ball.new_effect.advances_over
     :tenth => ball.was_a_tenth
-    :conceded => ball.before.conceded != ball.after.conceded
-    :credited => ball.before.is_credited != ball.after.is_credited
+    :conceded => ball.old_effect.conceded != ball.new_effect.conceded
+    :credited => ball.old_effect.is_credited != ball.new_effect.is_credited
     :shared_over => ball.is_in_shared_over
-    :maiden => ball.before.ends_maiden != ball.after.ends_maiden
+    :maiden => ball.old_effect.ends_maiden != ball.new_effect.ends_maiden
   }
 }
 

@@ -94,15 +94,15 @@ fn one_if(condition: Bool) -> Int {
 // How much the balls that are listed for this reason add to the old figure.
 fn shift(causes: [Cause], reason: Reason) -> Int {
   causes.filter(cause => cause.reasons.has(reason)).sum(cause => {
-    before = cause.ball.before
-    after = cause.ball.after
+    old_effect = cause.ball.old_effect
+    new_effect = cause.ball.new_effect
     match reason {
-      :runs => after.runs - before.runs
-      :conceded => after.conceded - before.conceded
-      :faced => one_if(after.is_faced) - one_if(before.is_faced)
-      :counted => one_if(after.advances_over) - one_if(before.advances_over)
-      :credited => one_if(after.is_credited) - one_if(before.is_credited)
-      :maiden => one_if(after.ends_maiden) - one_if(before.ends_maiden)
+      :runs => new_effect.runs - old_effect.runs
+      :conceded => new_effect.conceded - old_effect.conceded
+      :faced => one_if(new_effect.is_faced) - one_if(old_effect.is_faced)
+      :counted => one_if(new_effect.advances_over) - one_if(old_effect.advances_over)
+      :credited => one_if(new_effect.is_credited) - one_if(old_effect.is_credited)
+      :maiden => one_if(new_effect.ends_maiden) - one_if(old_effect.ends_maiden)
       :tenth => 1
       :shared_over => 0
     }
@@ -110,20 +110,20 @@ fn shift(causes: [Cause], reason: Reason) -> Int {
 }
 
 // Works out a new average from nothing but the old figures and the listed balls.
-fn corrected(measure: Measure, before: Figures, causes: [Cause]) -> Average? {
+fn corrected(measure: Measure, old_figures: Figures, causes: [Cause]) -> Average? {
   batting = Batting {
-    runs: before.runs + shift(causes, :runs),
-    balls: before.balls_faced + shift(causes, :faced),
-    outs: before.outs,
+    runs: old_figures.runs + shift(causes, :runs),
+    balls: old_figures.balls_faced + shift(causes, :faced),
+    outs: old_figures.outs,
   }
 
   // In sixtieths of an over, a tenth is 6 and a ball is 10.
-  sixtieths = 6 * before.overs + 4 * shift(causes, :tenth) + 10 * shift(causes, :counted)
+  sixtieths = 6 * old_figures.overs + 4 * shift(causes, :tenth) + 10 * shift(causes, :counted)
   expect measure != :economy or sixtieths % 10 == 0
   bowling = Bowling {
     balls: sixtieths / 10,
-    conceded: before.conceded + shift(causes, :conceded),
-    wickets: before.wickets + shift(causes, :credited),
+    conceded: old_figures.conceded + shift(causes, :conceded),
+    wickets: old_figures.wickets + shift(causes, :credited),
   }
 
   match measure {
@@ -140,25 +140,26 @@ test "every changed average is listed, and its balls explain all of the change" 
   replays = ["1", "2", "3"].map(name => Replay.of(any_innings(edit rng, name), counts))
   for replay in replays {
     tracer.add(replay)
-    totals.add(replay.after)
+    totals.add(replay.new_card)
   }
 
   changes = tracer.changes()
   for player in totals.batters.keys() + totals.bowlers.keys() {
-    before = OldScorecard.season(replays.filter_map(replay => replay.before.players.get(player)))
+    old_season =
+      OldScorecard.season(replays.filter_map(replay => replay.old_card.players.get(player)))
 
-    for (measure, old_hundredths, after) in [
-      (Measure.batting_average, before.batting_average, totals.batting(player).average()),
-      (Measure.strike_rate, before.strike_rate, totals.batting(player).strike_rate()),
-      (Measure.bowling_average, before.bowling_average, totals.bowling(player).average()),
-      (Measure.economy, before.economy, totals.bowling(player).economy()),
+    for (measure, old_hundredths, new_average) in [
+      (Measure.batting_average, old_season.batting_average, totals.batting(player).average()),
+      (Measure.strike_rate, old_season.strike_rate, totals.batting(player).strike_rate()),
+      (Measure.bowling_average, old_season.bowling_average, totals.bowling(player).average()),
+      (Measure.economy, old_season.economy, totals.bowling(player).economy()),
     ] {
       listed = changes.filter(change => change.player == player and change.measure == measure)
-      expect listed.size == one_if(old_hundredths != after?.units)
+      expect listed.size == one_if(old_hundredths != new_average?.units)
       for change in listed {
-        expect change.before?.units == old_hundredths and change.after == after
+        expect change.old_average?.units == old_hundredths and change.new_average == new_average
         expect not change.causes.is_empty()
-        expect corrected(measure, before.figures, change.causes) == after
+        expect corrected(measure, old_season.figures, change.causes) == new_average
       }
     }
   }
@@ -168,8 +169,8 @@ test "every changed count of maidens is listed, with a reason for each maiden" (
   var rng = random.new(seed)
   counts = any_table(edit rng)
   replay = Replay.of(any_innings(edit rng, "1"), counts)
-  for player, bowling in replay.after.bowlers {
-    gain = bowling.maidens - replay.before.players[player].maidens
+  for player, bowling in replay.new_card.bowlers {
+    gain = bowling.maidens - replay.old_card.players[player].maidens
     listed = traced_maidens(replay).filter(((change, _)) => change.player == player)
     expect listed.size == one_if(gain != 0)
     for (_, causes) in listed {
@@ -186,18 +187,18 @@ test "every changed award is listed, and its balls explain both winners' points"
   counts = any_table(edit rng)
   replay = Replay.of(any_innings(edit rng, "1"), counts)
   change = award_change(replay) else {
-    expect replay.before.best_player == best_player(replay.after)?.player
+    expect replay.old_card.best_player == best_player(replay.new_card)?.player
     return
   }
 
   expect not change.causes.is_empty()
-  for player in [change.before, change.after] {
-    before = replay.before.players[player]
+  for player in [change.old_winner, change.new_winner] {
+    old_figures = replay.old_card.players[player]
     batted = change.causes.filter(cause => cause.ball.delivery.batter == player)
     bowled = change.causes.filter(cause => cause.ball.delivery.bowler == player)
-    expect before.runs + shift(batted, :runs) == replay.after.batting(player).runs
-    expect before.wickets + shift(bowled, :credited) == replay.after.bowling(player).wickets
-    expect before.maidens + shift(bowled, :maiden) == replay.after.bowling(player).maidens
+    expect old_figures.runs + shift(batted, :runs) == replay.new_card.batting(player).runs
+    expect old_figures.wickets + shift(bowled, :credited) == replay.new_card.bowling(player).wickets
+    expect old_figures.maidens + shift(bowled, :maiden) == replay.new_card.bowling(player).maidens
   }
 }
 
@@ -213,28 +214,28 @@ fn cut_after(balls: [Ball], is_last: fn(Ball) -> Bool) -> List<List<Ball>> {
 
 // Each line of one bowler's that NOTES.md says to list for a change in their maidens, and why.
 fn model_own_causes(balls: [Ball]) -> Map<Int, Text> {
-  var in_maidens = cut_after(balls, ball => ball.before.ends_over)
-    .filter(over => over.any(ball => ball.before.ends_maiden))
+  var in_maidens = cut_after(balls, ball => ball.old_effect.ends_over)
+    .filter(over => over.any(ball => ball.old_effect.ends_maiden))
     .flat_map(over => over)
 
   for _, over in balls.group_by(ball => ball.balls_before / 6) {
-    if over.any(ball => ball.after.ends_maiden) { in_maidens.extend(over) }
+    if over.any(ball => ball.new_effect.ends_maiden) { in_maidens.extend(over) }
   }
 
   var listed = Map<Int, Text>()
   last_balls = balls.chunks_by(ball => ball.balls_before / 6).map(over => over[over.size - 1])
-  for spell in cut_after(balls, ball => ball.before.ends_over and last_balls.has(ball)) {
-    last =
-      spell.find_last_where(ball => ball.before.ends_maiden != ball.after.ends_maiden) else continue
+  for spell in cut_after(balls, ball => ball.old_effect.ends_over and last_balls.has(ball)) {
+    last = spell.find_last_where(ball => ball.old_effect.ends_maiden != ball.new_effect.ends_maiden)
+      else continue
     for ball in spell[..last + 1] {
       var reasons = ""
-      if ball.before.conceded != ball.after.conceded and in_maidens.has(ball) {
+      if ball.old_effect.conceded != ball.new_effect.conceded and in_maidens.has(ball) {
         reasons.add(" conceded")
       }
 
-      if ball.before.advances_over != ball.after.advances_over { reasons.add(" counted") }
+      if ball.old_effect.advances_over != ball.new_effect.advances_over { reasons.add(" counted") }
       if ball.is_in_shared_over { reasons.add(" shared_over") }
-      if ball.before.ends_maiden != ball.after.ends_maiden { reasons.add(" maiden") }
+      if ball.old_effect.ends_maiden != ball.new_effect.ends_maiden { reasons.add(" maiden") }
       if not reasons.is_empty() { listed[ball.delivery.line] = reasons }
     }
   }
@@ -242,18 +243,21 @@ fn model_own_causes(balls: [Ball]) -> Map<Int, Text> {
   listed
 }
 
-fn is_miscounted(ball: Ball) -> Bool { ball.before.advances_over != ball.after.advances_over }
+fn is_miscounted(ball: Ball) -> Bool {
+  ball.old_effect.advances_over != ball.new_effect.advances_over
+}
 
 // The lines that NOTES.md adds to those, for the takeovers in their overs.
 fn model_takeover_lines(replay: Replay, player: Str) -> Set<Int> {
-  if replay.before.players.get(player)?.maidens == replay.after.bowlers.get(player)?.maidens {
+  if replay.old_card.players.get(player)?.maidens == replay.new_card.bowlers.get(player)?.maidens {
     return Set()
   }
 
   balls = replay.balls
   own = model_own_causes(balls.filter(ball => ball.delivery.bowler == player))
   overs = balls.filter(ball => own.has(ball.delivery.line)).map(ball => ball.balls_before / 6)
-  old_ends = balls.filter(ball => ball.before.advances_over).chunks(6).filter_map(six => six.get(5))
+  old_ends =
+    balls.filter(ball => ball.old_effect.advances_over).chunks(6).filter_map(six => six.get(5))
   var lines = Set<Int>()
   for at in 1..balls.size {
     over = balls[at].balls_before / 6
@@ -261,7 +265,7 @@ fn model_takeover_lines(replay: Replay, player: Str) -> Set<Int> {
       and balls[at - 1].balls_before / 6 == over
     if not (is_takeover and overs.has(over) and old_ends.has(balls[at - 1])) { continue }
     for ball in reverse balls[..at] {
-      if ball.after.ends_over and old_ends.has(ball) { break }
+      if ball.new_effect.ends_over and old_ends.has(ball) { break }
       if is_miscounted(ball) { lines.add(ball.delivery.line) }
     }
   }
@@ -299,10 +303,10 @@ test "a maiden that's lost to miscounted deliveries names each of them" (seed: I
     for (change, causes) in traced_maidens(replay) {
       named = causes.filter(cause => cause.reasons.has(:counted)).map(cause => cause.ball)
       for at, ball in replay.balls {
-        is_lost = ball.before.ends_maiden and not ball.after.ends_maiden
+        is_lost = ball.old_effect.ends_maiden and not ball.new_effect.ends_maiden
         if not is_lost or ball.delivery.bowler != change.player { continue }
         miscounted = replay.balls[..at + 1].filter(earlier => is_miscounted(earlier))
-        ways = Set.of(miscounted.map(earlier => earlier.after.advances_over))
+        ways = Set.of(miscounted.map(earlier => earlier.new_effect.advances_over))
         if miscounted.size < 6 and ways.size == 1 {
           expect miscounted.all(earlier => named.has(earlier))
         }
@@ -396,7 +400,7 @@ test "an award only blames balls that moved the old winner's points or the new o
   for _ in 0..10 {
     replay = Replay.of(any_recorded_innings(edit rng, "1"), counts)
     change = award_change(replay) else continue
-    winners = [change.before, change.after]
+    winners = [change.old_winner, change.new_winner]
     maiden_causes = traced_maidens(replay)
       .filter(((maidens, _)) => winners.has(maidens.player))
       .flat_map(((_, causes)) => causes)
@@ -431,14 +435,14 @@ fn as_reply(innings: Innings, first_line: Int) -> Innings {
 
 fn old_match_points(replays: [Replay], player: Str) -> Int {
   replays
-    .filter_map(replay => replay.before.players.get(player))
+    .filter_map(replay => replay.old_card.players.get(player))
     .sum(figures => figures.runs + 10 * figures.maidens + 20 * figures.wickets)
 }
 
 fn new_match_points(replays: [Replay], player: Str) -> Int {
   replays.sum(replay => {
-    bowling = replay.after.bowling(player)
-    replay.after.batting(player).runs + 10 * bowling.maidens + 20 * bowling.wickets
+    bowling = replay.new_card.bowling(player)
+    replay.new_card.batting(player).runs + 10 * bowling.maidens + 20 * bowling.wickets
   })
 }
 
@@ -450,21 +454,24 @@ test "every changed player of the match is listed, and its balls explain both pl
   first = Replay.of(any_innings(edit rng, "1"), counts)
   second = Replay.of(as_reply(any_innings(edit rng, "2"), each(-100, 100)), counts)
   replays = [first, second]
-  players = replays.flat_map(replay => replay.after.batters.keys() + replay.after.bowlers.keys())
-  before = players.max_by(player => old_match_points(replays, player))
-  after = players.max_by(player => new_match_points(replays, player))
-  expect player_of_the_match(first.after, second.after)?.player == after
+  players =
+    replays.flat_map(replay => replay.new_card.batters.keys() + replay.new_card.bowlers.keys())
+  old_winner = players.max_by(player => old_match_points(replays, player))
+  new_winner = players.max_by(player => new_match_points(replays, player))
+  expect player_of_the_match(first.new_card, second.new_card)?.player == new_winner
 
   change = match_award_change(first, second) else {
-    expect before == after
+    expect old_winner == new_winner
     return
   }
 
-  expect change.before == before and change.after == after and before != after
+  expect change.old_winner == old_winner
+    and change.new_winner == new_winner
+    and old_winner != new_winner
   lines = change.causes.map(cause => cause.ball.delivery.line)
   expect not lines.is_empty() and lines.is_sorted() and Set.of(lines).size == lines.size
 
-  winners = [change.before, change.after]
+  winners = [change.old_winner, change.new_winner]
   for player in winners {
     batted = change.causes.filter(cause => cause.ball.delivery.batter == player)
     bowled = change.causes.filter(cause => cause.ball.delivery.bowler == player)

@@ -45,27 +45,27 @@ pub fn summary_text(summary: Summary) -> Text {
 }
 
 fn innings_heading(innings: Replay) -> Text {
-  before = innings.before
-  after = innings.after
-  old_runs = before.players.values().sum(figures => figures.runs)
-  new_runs = after.batters.values().sum(batting => batting.runs)
-  old_overs = "{before.overs / 10}.{before.overs % 10}"
+  old_card = innings.old_card
+  new_card = innings.new_card
+  old_runs = old_card.players.values().sum(figures => figures.runs)
+  new_runs = new_card.batters.values().sum(batting => batting.runs)
+  old_overs = "{old_card.overs / 10}.{old_card.overs % 10}"
   "Innings {innings.name}\n"
-    + "  Old: {before.total} in {old_overs} overs (batters {old_runs}, extras {before.extras})\n"
-    + "  New: {after.total} in {overs_text(after.balls)} overs (batters {new_runs}, extras {after.extras})\n"
+    + "  Old: {old_card.total} in {old_overs} overs (batters {old_runs}, extras {old_card.extras})\n"
+    + "  New: {new_card.total} in {overs_text(new_card.balls)} overs (batters {new_runs}, extras {new_card.extras})\n"
 }
 
 fn maidens_text(change: MaidenChange, causes: [Cause]) -> Text {
-  change_text("Maidens by {change.player}", "{change.before}", "{change.after}", causes)
+  change_text("Maidens by {change.player}", "{change.old_maidens}", "{change.new_maidens}", causes)
 }
 
 fn award_text(title: Str, change: AwardChange) -> Text {
-  change_text(title, change.before, change.after, change.causes)
+  change_text(title, change.old_winner, change.new_winner, change.causes)
 }
 
 fn average_change_text(change: AverageChange) -> Text {
   title = "{change.measure.title} of {change.player}"
-  change_text(title, value_text(change.before), value_text(change.after), change.causes)
+  change_text(title, value_text(change.old_average), value_text(change.new_average), change.causes)
 }
 
 fn value_text(average: Average?) -> Text { average.map(known => known.text()) else "none" }
@@ -89,16 +89,16 @@ fn delivery_text(delivery: Delivery) -> Text {
 }
 
 fn reason_text(reason: Reason, ball: Ball) -> Text {
-  after = ball.after
+  new_effect = ball.new_effect
   match reason {
-    :runs => "batter's runs {ball.before.runs} -> {after.runs}"
-    :faced => "{now_or_no_longer(after.is_faced)} a ball faced"
-    :counted => "{now_or_no_longer(after.advances_over)} advances the over"
+    :runs => "batter's runs {ball.old_effect.runs} -> {new_effect.runs}"
+    :faced => "{now_or_no_longer(new_effect.is_faced)} a ball faced"
+    :counted => "{now_or_no_longer(new_effect.advances_over)} advances the over"
     :tenth => "was taken for a tenth of an over"
-    :conceded => "runs conceded {ball.before.conceded} -> {after.conceded}"
-    :credited => "{now_or_no_longer(after.is_credited)} the bowler's wicket"
+    :conceded => "runs conceded {ball.old_effect.conceded} -> {new_effect.conceded}"
+    :credited => "{now_or_no_longer(new_effect.is_credited)} the bowler's wicket"
     :shared_over => "in an over that bowlers shared"
-    :maiden => "{now_or_no_longer(after.ends_maiden)} ends a maiden"
+    :maiden => "{now_or_no_longer(new_effect.ends_maiden)} ends a maiden"
   }
 }
 

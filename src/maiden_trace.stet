@@ -3,13 +3,14 @@ import ./cause { Cause, Reason, applies, merge_by_ball }
 import ./replay { Ball, Replay }
 import ./takeovers { Takeovers }
 
-pub data MaidenChange { player: Text, before: Int, after: Int }
+pub data MaidenChange { player: Text, old_maidens: Int, new_maidens: Int }
 
 pub fn maiden_changes(innings: Replay) -> List<MaidenChange> {
-  innings.after.bowlers.filter_map((player, bowling) => {
-    before = innings.before.players[player].maidens
-    after = bowling.maidens
-    if before == after { none } else { MaidenChange { player, before, after } }
+  innings.new_card.bowlers.filter_map((player, bowling) => {
+    old_maidens = innings.old_card.players[player].maidens
+    new_maidens = bowling.maidens
+    if old_maidens == new_maidens { return none }
+    MaidenChange { player, old_maidens, new_maidens }
   })
 }
 
@@ -54,9 +55,9 @@ fn own_causes(balls: [Ball]) -> List<Cause> {
 
     // The bowler's part of a new over can end before its sixth ball, if someone takes over.
     is_last_in_new_over = balls.get(at + 1)?.over() != ball.over()
-    if ball.before.ends_over and is_last_in_new_over { is_tracing = false }
-    if ball.before.ends_over { is_in_old_maiden = ball.before.ends_maiden }
-    if ball.after.ends_maiden { new_maiden_over = ball.over() }
+    if ball.old_effect.ends_over and is_last_in_new_over { is_tracing = false }
+    if ball.old_effect.ends_over { is_in_old_maiden = ball.old_effect.ends_maiden }
+    if ball.new_effect.ends_maiden { new_maiden_over = ball.over() }
     if applies(:maiden, ball) { is_tracing = true }
     if not is_tracing { continue }
 
@@ -82,20 +83,23 @@ spec fn is_fair_blame(cause: Cause, balls: [Ball], at: Int) -> Bool {
 // The scorers disagree about a maiden here or later, before they next start an over together.
 spec fn leads_to_changed_maiden(balls: [Ball], at: Int) -> Bool {
   at >= 0 and any end in at..balls.size {
-    balls[end].before.ends_maiden != balls[end].after.ends_maiden and every between in at..end {
-      not balls[between].before.ends_over
-        or balls[between].balls_before / 6 == balls[between + 1].balls_before / 6
-    }
+    balls[end].old_effect.ends_maiden != balls[end].new_effect.ends_maiden
+      and every between in at..end {
+        not balls[between].old_effect.ends_over
+          or balls[between].balls_before / 6 == balls[between + 1].balls_before / 6
+      }
   }
 }
 
 spec fn is_part_of_old_maiden(balls: [Ball], at: Int) -> Bool {
   at >= 0 and any end in at..balls.size {
-    balls[end].before.ends_maiden
-      and every between in at..end { not balls[between].before.ends_over }
+    balls[end].old_effect.ends_maiden
+      and every between in at..end { not balls[between].old_effect.ends_over }
   }
 }
 
 spec fn is_new_maiden(balls: [Ball], over: Int) -> Bool {
-  any ball in balls { ball.after.ends_maiden and ball.balls_before / 6 == over }
+  any ball in balls {
+    ball.new_effect.ends_maiden and ball.balls_before / 6 == over
+  }
 }

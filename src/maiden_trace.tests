@@ -10,7 +10,7 @@ fn maidens(rows: [Text]) -> List<Text> {
     ((
       change,
       causes,
-    )) => "{change.player} {change.before} to {change.after}: {outline(causes).join(", ")}"
+    )) => "{change.player} {change.old_maidens} to {change.new_maidens}: {outline(causes).join(", ")}"
   )
 }
 

@@ -9,11 +9,11 @@ pub data Ball {
   innings: Text,
   delivery: Delivery,
   balls_before: Int,  // in the innings, by the new count
-  before: Effect,
-  after: Effect,
+  old_effect: Effect,
+  new_effect: Effect,
   is_in_shared_over: Bool = false,
 
-  // This goes by the whole innings, where `before.ends_over` goes by the bowler's own balls.
+  // This goes by the whole innings, where `old_effect.ends_over` goes by the bowler's own balls.
   ends_over_by_old_count: Bool = false,
 
   // It's one of the .3 in a bowler's old 4.3 overs, which the old averages take for three tenths.
@@ -33,14 +33,14 @@ pub data OldCard {
   best_player: Text?,
 }
 
-pub data Replay { name: Text, before: OldCard, after: Card, balls: List<Ball> }
+pub data Replay { name: Text, old_card: OldCard, new_card: Card, balls: List<Ball> }
 
 pub fn Replay.of(innings: Innings, counts: Table) -> Replay {
-  after = scoring.score(innings.deliveries, counts)
+  new_card = scoring.score(innings.deliveries, counts)
 
   // The batters go first on the old card, so that it breaks a tie for an award as the new one does.
-  names = after.batters.keys() + after.bowlers.keys()
-  (before, old_effects) = score_with_old_code(innings.deliveries, names)
+  names = new_card.batters.keys() + new_card.bowlers.keys()
+  (old_card, old_effects) = score_with_old_code(innings.deliveries, names)
 
   var balls = List<Ball>(), balls_before = 0
   for at, delivery in innings.deliveries {
@@ -48,17 +48,17 @@ pub fn Replay.of(innings: Innings, counts: Table) -> Replay {
       innings: innings.name,
       delivery,
       balls_before,
-      before: old_effects[at],
-      after: after.effects[at],
+      old_effect: old_effects[at],
+      new_effect: new_card.effects[at],
     })
 
-    if after.effects[at].advances_over { balls_before += 1 }
+    if new_card.effects[at].advances_over { balls_before += 1 }
   }
 
   mark_shared_overs(edit balls)
   mark_old_overs(edit balls)
   mark_tenths(edit balls)
-  Replay { name: innings.name, before, after, balls }
+  Replay { name: innings.name, old_card, new_card, balls }
 }
 
 fn score_with_old_code(deliveries: [Delivery], names: [Text]) -> (OldCard, List<Effect>) {
@@ -99,7 +99,7 @@ fn mark_shared_overs(edit balls: [Ball]) {
 fn mark_old_overs(edit balls: [Ball]) {
   var counted = 0
   for edit ball in balls {
-    if not ball.before.advances_over { continue }
+    if not ball.old_effect.advances_over { continue }
     counted += 1
     ball.ends_over_by_old_count = counted % balls_per_over == 0
   }
@@ -110,7 +110,7 @@ fn mark_tenths(edit balls: [Ball]) {
   var finished = Set<Text>()
   for at in reverse 0..balls.size {
     edit ball = balls[at]
-    if ball.before.ends_over { finished.add(ball.delivery.bowler) }
-    ball.was_a_tenth = ball.before.advances_over and not finished.has(ball.delivery.bowler)
+    if ball.old_effect.ends_over { finished.add(ball.delivery.bowler) }
+    ball.was_a_tenth = ball.old_effect.advances_over and not finished.has(ball.delivery.bowler)
   }
 }

@@ -2,7 +2,7 @@ import ./samples { dots, replay_of }
 
 test "a wide's old and new effects are side by side" {
   ball = replay_of(dots(5) + ["Zed,Ann,wide,1,run_out,Bob"]).balls[5]
-  expect ball.before == Effect {
+  expect ball.old_effect == Effect {
     runs: 2,
     extras: 2,
     is_faced: true,
@@ -13,8 +13,8 @@ test "a wide's old and new effects are side by side" {
     ends_maiden: false,
   }
 
-  expect ball.after == Effect {
-    ..ball.before,
+  expect ball.new_effect == Effect {
+    ..ball.old_effect,
     runs: 0,
     is_faced: false,
     advances_over: false,
@@ -24,7 +24,7 @@ test "a wide's old and new effects are side by side" {
 }
 
 test "the old card has the players' names, with the batters first" {
-  card = replay_of(["Zed,Ann,fair,3,,", "Yan,Bob,fair,0,run_out,Ann"]).before
+  card = replay_of(["Zed,Ann,fair,3,,", "Yan,Bob,fair,0,run_out,Ann"]).old_card
   expect card.players.keys() == ["Ann", "Bob", "Zed", "Yan"]
   expect card.players["Ann"] == Figures { runs: 3, balls_faced: 1, outs: 1 }
   expect card.players["Yan"] == Figures { overs: 1, wickets: 1 }

@@ -21,7 +21,7 @@ pub fn Takeovers.of(balls: [Ball]) -> Takeovers {
 
     if applies(:counted, ball) { miscounted.push(at) }
     if not ball.ends_over_by_old_count { continue }
-    if ball.after.ends_over {
+    if ball.new_effect.ends_over {
       first = miscounted.size
     } else if balls.get(at + 1) is some(next) and next.delivery.bowler != ball.delivery.bowler {
       by_over[ball.over()] = Span { first, end: miscounted.size }
@@ -85,8 +85,8 @@ spec fn is_behind(balls: [Ball], at: Int, over: Int) -> Bool {
 // Only one scorer counts the ball, and they end no over together from there until `end`.
 spec fn is_unsettled(balls: [Ball], at: Int, end: Int) -> Bool {
   0 <= at < end <= balls.size
-    and balls[at].before.advances_over != balls[at].after.advances_over
+    and balls[at].old_effect.advances_over != balls[at].new_effect.advances_over
     and every later in at..end {
-      not (balls[later].ends_over_by_old_count and balls[later].after.ends_over)
+      not (balls[later].ends_over_by_old_count and balls[later].new_effect.ends_over)
     }
 }
