@@ -1,7 +1,7 @@
 // Finds the season's averages that changed, and the balls that changed them.
 import ./cause { Cause, Reason, any_applies }
 import ./figures { Average }
-import ./old_scorecard { Figures, OldScorecard }
+import ./old_scorecard { OldFigures, OldScorecard }
 import ./replay { Ball, Replay }
 import ./season { Season }
 
@@ -22,7 +22,7 @@ pub data AverageChange {
 }
 
 // One player's batting or bowling. Only the balls that might have to be listed are kept.
-data History { old_figures: List<Figures> = [], balls: List<Ball> = [] }
+data History { old_figures: List<OldFigures> = [], balls: List<Ball> = [] }
 
 pub type AverageTracer {
   season: Season,

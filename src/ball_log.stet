@@ -17,10 +17,10 @@ data Row {
 
 Row is csv.Csv
 
-pub fn to_csv(season: [Innings]) -> Text {
+pub fn to_csv(all_innings: [Innings]) -> Text {
   var writer = csv.Writer.for_programs(',', line_ending: :lf)
   writer.write_header<Row>()
-  for innings in season {
+  for innings in all_innings {
     for ball in innings.deliveries {
       dismissal = ball.wicket?.how.name else ""
       out = ball.wicket?.player else ""
@@ -40,22 +40,22 @@ pub fn to_csv(season: [Innings]) -> Text {
 }
 
 pub fn parse(text: Str, counts: Table) -> List<Innings> {
-  var season = List<Innings>(), names = Names.new(), started = Set<Text>(), roles = Roles {}
+  var all_innings = List<Innings>(), names = Names.new(), started = Set<Text>(), roles = Roles {}
   each_row<Row>(text, (line, row) => {
     name = names.read(line, "innings", row.innings)
-    if season.is_empty() or season[season.size - 1].name != name {
+    if all_innings.is_empty() or all_innings[all_innings.size - 1].name != name {
       if started.has(name) { fail bad_line(line, "innings {name} has already ended") }
       started.add(name)
-      season.push(Innings { name, deliveries: [] })
+      all_innings.push(Innings { name, deliveries: [] })
       roles = Roles {}
     }
 
     delivery = parse_delivery(edit names, line, row, counts)
     roles.admit(delivery)
-    season[season.size - 1].deliveries.push(delivery)
+    all_innings[all_innings.size - 1].deliveries.push(delivery)
   })
 
-  season
+  all_innings
 }
 
 fn parse_delivery(edit names: Names, line: Int, row: Row, counts: Table) -> Delivery {

@@ -117,8 +117,8 @@ test "a cell that only looks empty names nobody" {
   expect refusal("1,Zed,{blank},fair,0,,")
     == "batter: must be a name, with no control characters, on line 2"
 
-  season = parse("{log_header}1,Zed,Ann,fair,0,run_out,{blank}", standard_table())
-  expect season[0].deliveries[0].wicket == Wicket { how: :run_out, player: "Ann" }
+  all_innings = parse("{log_header}1,Zed,Ann,fair,0,run_out,{blank}", standard_table())
+  expect all_innings[0].deliveries[0].wicket == Wicket { how: :run_out, player: "Ann" }
 }
 
 test "no name that's printed can control a terminal" {

@@ -7,7 +7,7 @@ import ./counting { Rule }
 import ./delivery { Delivery, Dismissal, Kind, Wicket }
 import ./figures { Average, Batting, Bowling }
 import ./maiden_trace { traced_maidens }
-import ./old_scorecard { Figures, OldScorecard }
+import ./old_scorecard { OldFigures, OldScorecard }
 import ./replay { Ball }
 import ./samples { any_table, outline, standard_table }
 import ./scoring { score }
@@ -110,7 +110,7 @@ fn shift(causes: [Cause], reason: Reason) -> Int {
 }
 
 // Works out a new average from nothing but the old figures and the listed balls.
-fn corrected(measure: Measure, old_figures: Figures, causes: [Cause]) -> Average? {
+fn corrected(measure: Measure, old_figures: OldFigures, causes: [Cause]) -> Average? {
   batting = Batting {
     runs: old_figures.runs + shift(causes, :runs),
     balls: old_figures.balls_faced + shift(causes, :faced),
@@ -214,7 +214,7 @@ fn cut_after(balls: [Ball], is_last: fn(Ball) -> Bool) -> List<List<Ball>> {
 
 // Each line of one bowler's that NOTES.md says to list for a change in their maidens, and why.
 fn model_own_causes(balls: [Ball]) -> Map<Int, Text> {
-  var in_maidens = cut_after(balls, ball => ball.old_effect.ends_over)
+  var in_maidens = cut_after(balls, ball => ball.ends_old_bowler_over())
     .filter(over => over.any(ball => ball.old_effect.ends_maiden))
     .flat_map(over => over)
 
@@ -224,7 +224,7 @@ fn model_own_causes(balls: [Ball]) -> Map<Int, Text> {
 
   var listed = Map<Int, Text>()
   last_balls = balls.chunks_by(ball => ball.balls_before / 6).map(over => over[over.size - 1])
-  for spell in cut_after(balls, ball => ball.old_effect.ends_over and last_balls.has(ball)) {
+  for spell in cut_after(balls, ball => ball.ends_old_bowler_over() and last_balls.has(ball)) {
     last = spell.find_last_where(ball => ball.old_effect.ends_maiden != ball.new_effect.ends_maiden)
       else continue
     for ball in spell[..last + 1] {

@@ -21,7 +21,7 @@ const bowlers_per_side = 5
 
 // Each delivery's line is the one that it has in the file that `ball_log.to_csv` writes.
 pub fn generate(counts: Table, seed: Int, innings_count: Count, overs: Count) -> List<Innings> {
-  var rng = random.new(seed), season = List<Innings>(), line = 2, last_total = 0
+  var rng = random.new(seed), all_innings = List<Innings>(), line = 2, last_total = 0
   for number in 1..=innings_count {
     is_chase = number % 2 == 0
     (batting, bowling) = if is_chase { (away, home) } else { (home, away) }
@@ -33,10 +33,10 @@ pub fn generate(counts: Table, seed: Int, innings_count: Count, overs: Count) ->
     }
 
     last_total = play.total
-    season.push(Innings { name: "{number}", deliveries })
+    all_innings.push(Innings { name: "{number}", deliveries })
   }
 
-  season
+  all_innings
 }
 
 // An innings in progress. The batters are positions in their side.

@@ -3,8 +3,8 @@ import ./samples { any_table, standard_csv, standard_table }
 import ./scoring { Card, score }
 
 test "generated innings are read back as they were written" (seed: Int) {
-  season = generate(standard_table(), seed, 2, 20)
-  expect ball_log.parse(ball_log.to_csv(season), standard_table()) == season
+  all_innings = generate(standard_table(), seed, 2, 20)
+  expect ball_log.parse(ball_log.to_csv(all_innings), standard_table()) == all_innings
 }
 
 test "an innings ends when the overs or the batters run out, or the chase is won" {
@@ -20,10 +20,10 @@ test "an innings ends when the overs or the batters run out, or the chase is won
 }
 
 test "every kind of delivery turns up, and the seed matters" {
-  season = generate(standard_table(), 1, 50, 20)
+  all_innings = generate(standard_table(), 1, 50, 20)
   kind = each(Kind.all)
-  expect season.any(innings => innings.deliveries.any(ball => ball.kind == kind))
-  expect generate(standard_table(), 2, 1, 20)[0] != season[0]
+  expect all_innings.any(innings => innings.deliveries.any(ball => ball.kind == kind))
+  expect generate(standard_table(), 2, 1, 20)[0] != all_innings[0]
 }
 
 test "an innings ends even if the table counts only its rarest delivery, and allows no wickets" {
@@ -66,11 +66,11 @@ test "with any table, an innings could have happened, and stops on the ball that
 ) {
   counts = table_from(seed)
   overs = each(1, 50)
-  season = generate(counts, seed, 4, overs)
-  expect season.map(innings => innings.name) == ["1", "2", "3", "4"]
-  expect ball_log.parse(ball_log.to_csv(season), counts) == season
-  for at, innings in season {
-    target = if at % 2 == 1 { score(season[at - 1].deliveries, counts).total } else { none }
+  all_innings = generate(counts, seed, 4, overs)
+  expect all_innings.map(innings => innings.name) == ["1", "2", "3", "4"]
+  expect ball_log.parse(ball_log.to_csv(all_innings), counts) == all_innings
+  for at, innings in all_innings {
+    target = if at % 2 == 1 { score(all_innings[at - 1].deliveries, counts).total } else { none }
     balls = innings.deliveries
     expect is_finished(score(balls, counts), overs, target)
     expect not is_finished(score(balls[..balls.size - 1], counts), overs, target)

@@ -55,8 +55,8 @@ fn own_causes(balls: [Ball]) -> List<Cause> {
 
     // The bowler's part of a new over can end before its sixth ball, if someone takes over.
     is_last_in_new_over = balls.get(at + 1)?.over() != ball.over()
-    if ball.old_effect.ends_over and is_last_in_new_over { is_tracing = false }
-    if ball.old_effect.ends_over { is_in_old_maiden = ball.old_effect.ends_maiden }
+    if ball.ends_old_bowler_over() and is_last_in_new_over { is_tracing = false }
+    if ball.ends_old_bowler_over() { is_in_old_maiden = ball.old_effect.ends_maiden }
     if ball.new_effect.ends_maiden { new_maiden_over = ball.over() }
     if applies(:maiden, ball) { is_tracing = true }
     if not is_tracing { continue }
@@ -85,7 +85,7 @@ spec fn leads_to_changed_maiden(balls: [Ball], at: Int) -> Bool {
   at >= 0 and any end in at..balls.size {
     balls[end].old_effect.ends_maiden != balls[end].new_effect.ends_maiden
       and every between in at..end {
-        not balls[between].old_effect.ends_over
+        not balls[between].ends_old_bowler_over()
           or balls[between].balls_before / 6 == balls[between + 1].balls_before / 6
       }
   }
@@ -94,7 +94,7 @@ spec fn leads_to_changed_maiden(balls: [Ball], at: Int) -> Bool {
 spec fn is_part_of_old_maiden(balls: [Ball], at: Int) -> Bool {
   at >= 0 and any end in at..balls.size {
     balls[end].old_effect.ends_maiden
-      and every between in at..end { not balls[between].old_effect.ends_over }
+      and every between in at..end { not balls[between].ends_old_bowler_over() }
   }
 }
 

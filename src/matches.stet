@@ -4,7 +4,9 @@ import ./counting { Table }
 import ./delivery { Delivery, Innings }
 import ./fixtures { Fixture, Format }
 import ./input { BadInput }
-import ./outcome { Outcome, Score, is_over, is_score_of, runs_in, runs_on, wickets_in }
+import ./outcome {
+  Outcome, Score, finishes_innings, has_late_delivery, is_score_of, runs_in, wickets_in,
+}
 import ./scoring { Card }
 
 pub type Match {
@@ -59,13 +61,13 @@ pub fn Match.of(fixture: Fixture, all_innings: [Innings], counts: Table) -> Matc
 
   // A match is refused for a delivery too many or a player on both sides, and for nothing else.
   claim match fixture.innings {
-    [only] => fails == runs_on(all_innings[only].deliveries, counts, fixture.format, none)
+    [only] => fails == has_late_delivery(all_innings[only].deliveries, counts, fixture.format, none)
     [first, second] => {
       opening = all_innings[first].deliveries
       reply = all_innings[second].deliveries
       fails
-        == (runs_on(opening, counts, fixture.format, none)
-          or runs_on(reply, counts, fixture.format, runs_in(opening, counts))
+        == (has_late_delivery(opening, counts, fixture.format, none)
+          or has_late_delivery(reply, counts, fixture.format, runs_in(opening, counts))
           or shares_a_role(scoring.score(opening, counts), scoring.score(reply, counts)))
     }
     else => succeeds
@@ -92,7 +94,7 @@ spec fn is_outcome_of(
   format: Format,
 ) -> Bool {
   lead = runs_in(first, counts) - runs_in(second, counts)
-  is_decided = lead < 0 or is_over(second, counts, format, none)
+  is_decided = lead < 0 or finishes_innings(second, counts, format, none)
   match outcome {
     :no_result => not is_decided
     :tied => is_decided and lead == 0

@@ -18,7 +18,7 @@ static IntOrNone unless_equal(long long value, long long missing) {
   return (IntOrNone){.is_some = value != missing, .value = value};
 }
 
-static struct sc_ball to_old_ball(Ball ball) {
+static struct sc_ball to_old_ball(NumberedBall ball) {
   return (struct sc_ball){
     .bowler = ball.bowler,
     .batter = ball.batter,
@@ -28,7 +28,7 @@ static struct sc_ball to_old_ball(Ball ball) {
   };
 }
 
-static struct sc_figures to_old_figures(Figures figures) {
+static struct sc_figures to_old_figures(OldFigures figures) {
   return (struct sc_figures){
     .runs = figures.runs,
     .balls_faced = figures.balls_faced,
@@ -40,8 +40,8 @@ static struct sc_figures to_old_figures(Figures figures) {
   };
 }
 
-static Figures from_old_figures(struct sc_figures figures) {
-  return (Figures){
+static OldFigures from_old_figures(struct sc_figures figures) {
+  return (OldFigures){
     .runs = figures.runs,
     .balls_faced = figures.balls_faced,
     .outs = figures.outs,
@@ -73,7 +73,7 @@ static Effect record_and_watch(struct sc_card *card, struct sc_ball ball) {
   };
 }
 
-static Card old_scorecard_score(int64_t player_count, BallList balls) {
+static NumberedCard old_scorecard_score(int64_t player_count, NumberedBallList balls) {
   struct sc_card card = {
     .players = stet_allocate(player_count * sizeof(struct sc_player)),
     .player_count = player_count,
@@ -84,12 +84,12 @@ static Card old_scorecard_score(int64_t player_count, BallList balls) {
     stet_push(&effects, record_and_watch(&card, to_old_ball(balls.data[i])));
   }
 
-  FiguresList players = {0};
+  OldFiguresList players = {0};
   for (int64_t i = 0; i < player_count; i++) {
     stet_push(&players, from_old_figures(card.players[i].figures));
   }
 
-  return (Card){
+  return (NumberedCard){
     .total = card.total,
     .extras = card.extras,
     .overs = card.overs,
@@ -99,14 +99,14 @@ static Card old_scorecard_score(int64_t player_count, BallList balls) {
   };
 }
 
-static Season old_scorecard_season(FiguresList innings) {
+static OldSeason old_scorecard_season(OldFiguresList innings) {
   struct sc_figures season = {0};
   for (size_t i = 0; i < innings.size; i++) {
     struct sc_figures figures = to_old_figures(innings.data[i]);
     sc_add_to_season(&season, &figures);
   }
 
-  return (Season){
+  return (OldSeason){
     .figures = from_old_figures(season),
     .batting_average = unless_equal(sc_batting_average(&season), SC_NO_AVERAGE),
     .strike_rate = unless_equal(sc_strike_rate(&season), SC_NO_AVERAGE),

@@ -2,10 +2,10 @@
 import ./delivery { Kind, Runs }
 import ./figures { Effect }
 
-// The C code knows players by their positions on the card.
-pub data Ball { bowler: Size, batter: Size, out: Size?, kind: Kind, runs: Runs }
+// The C code knows players only by number, which is their position on the card.
+pub data NumberedBall { bowler: Size, batter: Size, out: Size?, kind: Kind, runs: Runs }
 
-pub data Figures {
+pub data OldFigures {
   runs: Size = 0,
   balls_faced: Size = 0,
   outs: Size = 0,
@@ -15,18 +15,18 @@ pub data Figures {
   maidens: Size = 0,
 }
 
-pub data Card {
+pub data NumberedCard {
   total: Size,
   extras: Size,
   overs: Size,
-  players: List<Figures>,
+  players: List<OldFigures>,
   best_player: Size?,
   effects: List<Effect>,  // what each ball did to the card
 }
 
 // The averages are in hundredths.
-pub data Season {
-  figures: Figures,
+pub data OldSeason {
+  figures: OldFigures,
   batting_average: Size?,
   strike_rate: Size?,
   bowling_average: Size?,
@@ -34,10 +34,10 @@ pub data Season {
 }
 
 pub port OldScorecard {
-  score(player_count: Size, balls: [Ball]) readonly -> Card
+  score(player_count: Size, balls: [NumberedBall]) readonly -> NumberedCard
     // The C code doesn't check its indexes.
     require balls.all(ball => max(max(ball.bowler, ball.batter), ball.out else 0) < player_count)
 
   // Adds up one player's innings.
-  season(innings: [Figures]) readonly -> Season
+  season(innings: [OldFigures]) readonly -> OldSeason
 }

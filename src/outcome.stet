@@ -18,14 +18,14 @@ fn Score.is_finished(self, format: Format, to_beat: Int?) -> Bool {
 
 // Fails on the first delivery that comes after the innings is finished.
 pub fn Score.of(innings: Innings, counts: Table, format: Format, to_beat: Int?) -> Score {
-  claim fails == runs_on(innings.deliveries, counts, format, to_beat)
+  claim fails == has_late_delivery(innings.deliveries, counts, format, to_beat)
   claim if succeeds { is_score_of(result, innings.deliveries, counts) }
 
   var score = Score {}
   for at, ball in innings.deliveries {
     invariant is_score_of(score, innings.deliveries[..at], counts)
     invariant every earlier in 0..at {
-      not is_over(innings.deliveries[..earlier], counts, format, to_beat)
+      not finishes_innings(innings.deliveries[..earlier], counts, format, to_beat)
     }
 
     if score.is_finished(format, to_beat) {
@@ -57,15 +57,25 @@ pub spec fn is_score_of(score: Score, deliveries: [Delivery], counts: Table) -> 
     and score.ends_in_wicket == (deliveries.last() is some(ball) and ball.wicket is not none)
 }
 
-pub spec fn is_over(deliveries: [Delivery], counts: Table, format: Format, to_beat: Int?) -> Bool {
+pub spec fn finishes_innings(
+  deliveries: [Delivery],
+  counts: Table,
+  format: Format,
+  to_beat: Int?,
+) -> Bool {
   balls_in(deliveries, counts) / 6 >= format.overs
     or wickets_in(deliveries) >= format.wickets
     or (to_beat is some(runs) and runs_in(deliveries, counts) > runs)
 }
 
-// Whether a delivery was bowled after the innings was over.
-pub spec fn runs_on(deliveries: [Delivery], counts: Table, format: Format, to_beat: Int?) -> Bool {
-  any at in 0..deliveries.size { is_over(deliveries[..at], counts, format, to_beat) }
+// Whether a delivery was bowled after the innings was finished.
+pub spec fn has_late_delivery(
+  deliveries: [Delivery],
+  counts: Table,
+  format: Format,
+  to_beat: Int?,
+) -> Bool {
+  any at in 0..deliveries.size { finishes_innings(deliveries[..at], counts, format, to_beat) }
 }
 
 pub type Outcome = no_result | tied | first_won(runs: Int) | second_won(wickets: Int)

@@ -2,9 +2,10 @@
 import ./counting { Table }
 import ./delivery { Delivery, Innings }
 import ./figures { Effect, balls_per_over }
-import ./old_scorecard { Figures, OldScorecard }
+import ./old_scorecard { NumberedBall, OldFigures, OldScorecard }
 import ./scoring { Card }
 
+// A delivery, and what each scorer made of it.
 pub data Ball {
   innings: Text,
   delivery: Delivery,
@@ -13,8 +14,8 @@ pub data Ball {
   new_effect: Effect,
   is_in_shared_over: Bool = false,
 
-  // This goes by the whole innings, where `old_effect.ends_over` goes by the bowler's own balls.
-  ends_over_by_old_count: Bool = false,
+  // The old code counts the team's balls in sixes, whoever bowled them, and this is a sixth.
+  ends_old_team_over: Bool = false,
 
   // It's one of the .3 in a bowler's old 4.3 overs, which the old averages take for three tenths.
   was_a_tenth: Bool = false,
@@ -22,14 +23,18 @@ pub data Ball {
 
 pub fn Ball.over(self) -> Int { @balls_before / balls_per_over }
 
+// The old code also counts each bowler's own balls in sixes, and takes its maidens from those.
+pub fn Ball.ends_old_bowler_over(self) -> Bool { @old_effect.ends_over }
+
 // As in a commentary, the first over runs from 0.1 to 0.6.
 pub fn Ball.number(self) -> Text { "{@over()}.{@balls_before % balls_per_over + 1}" }
 
+// The old scorer's card, with the players' names put back.
 pub data OldCard {
   total: Int,
   extras: Int,
-  overs: Int,                   // without its point
-  players: Map<Text, Figures>,  // each is a batter or a bowler, and never both
+  overs: Int,                      // without its point
+  players: Map<Text, OldFigures>,  // each is a batter or a bowler, and never both
   best_player: Text?,
 }
 
@@ -56,7 +61,7 @@ pub fn Replay.of(innings: Innings, counts: Table) -> Replay {
   }
 
   mark_shared_overs(edit balls)
-  mark_old_overs(edit balls)
+  mark_old_team_overs(edit balls)
   mark_tenths(edit balls)
   Replay { name: innings.name, old_card, new_card, balls }
 }
@@ -64,7 +69,7 @@ pub fn Replay.of(innings: Innings, counts: Table) -> Replay {
 fn score_with_old_code(deliveries: [Delivery], names: [Text]) -> (OldCard, List<Effect>) {
   var ids = Map<Text, Size>()
   for id, name in names { ids[name] = id }
-  balls = deliveries.map(delivery => old_scorecard.Ball {
+  balls = deliveries.map(delivery => NumberedBall {
     bowler: ids[delivery.bowler],
     batter: ids[delivery.batter],
     out: delivery.wicket.map(wicket => ids[wicket.player]),
@@ -96,12 +101,12 @@ fn mark_shared_overs(edit balls: [Ball]) {
   for edit ball in balls { ball.is_in_shared_over = shared.has(ball.over()) }
 }
 
-fn mark_old_overs(edit balls: [Ball]) {
+fn mark_old_team_overs(edit balls: [Ball]) {
   var counted = 0
   for edit ball in balls {
     if not ball.old_effect.advances_over { continue }
     counted += 1
-    ball.ends_over_by_old_count = counted % balls_per_over == 0
+    ball.ends_old_team_over = counted % balls_per_over == 0
   }
 }
 
@@ -110,7 +115,7 @@ fn mark_tenths(edit balls: [Ball]) {
   var finished = Set<Text>()
   for at in reverse 0..balls.size {
     edit ball = balls[at]
-    if ball.old_effect.ends_over { finished.add(ball.delivery.bowler) }
+    if ball.ends_old_bowler_over() { finished.add(ball.delivery.bowler) }
     ball.was_a_tenth = ball.old_effect.advances_over and not finished.has(ball.delivery.bowler)
   }
 }

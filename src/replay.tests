@@ -26,8 +26,8 @@ test "a wide's old and new effects are side by side" {
 test "the old card has the players' names, with the batters first" {
   card = replay_of(["Zed,Ann,fair,3,,", "Yan,Bob,fair,0,run_out,Ann"]).old_card
   expect card.players.keys() == ["Ann", "Bob", "Zed", "Yan"]
-  expect card.players["Ann"] == Figures { runs: 3, balls_faced: 1, outs: 1 }
-  expect card.players["Yan"] == Figures { overs: 1, wickets: 1 }
+  expect card.players["Ann"] == OldFigures { runs: 3, balls_faced: 1, outs: 1 }
+  expect card.players["Yan"] == OldFigures { overs: 1, wickets: 1 }
   expect card.best_player == "Yan"
 }
 
@@ -41,4 +41,10 @@ test "shared overs, and the balls left over from each bowler's old overs, are ma
   expect balls.filter(ball => ball.is_in_shared_over).map(ball => ball.delivery.line)
     == [8, 9, 10, 11]
   expect balls.filter(ball => ball.was_a_tenth).map(ball => ball.delivery.line) == [8, 9, 11]
+}
+
+test "the old count ends the team's overs and a bowler's on different balls" {
+  balls = replay_of(dots(2) + dots(10, "Yan")).balls
+  expect balls.filter(ball => ball.ends_old_team_over).map(ball => ball.delivery.line) == [7, 13]
+  expect balls.filter(ball => ball.ends_old_bowler_over()).map(ball => ball.delivery.line) == [9]
 }

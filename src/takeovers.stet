@@ -20,7 +20,7 @@ pub fn Takeovers.of(balls: [Ball]) -> Takeovers {
     invariant every index in first..miscounted.size { is_unsettled(balls, miscounted[index], at) }
 
     if applies(:counted, ball) { miscounted.push(at) }
-    if not ball.ends_over_by_old_count { continue }
+    if not ball.ends_old_team_over { continue }
     if ball.new_effect.ends_over {
       first = miscounted.size
     } else if balls.get(at + 1) is some(next) and next.delivery.bowler != ball.delivery.bowler {
@@ -76,7 +76,7 @@ spec fn is_behind(balls: [Ball], at: Int, over: Int) -> Bool {
   any takeover in 1..balls.size {
     last = balls[takeover - 1]
     is_unsettled(balls, at, takeover)
-      and last.ends_over_by_old_count
+      and last.ends_old_team_over
       and last.balls_before / 6 == over
       and last.delivery.bowler != balls[takeover].delivery.bowler
   }
@@ -87,6 +87,6 @@ spec fn is_unsettled(balls: [Ball], at: Int, end: Int) -> Bool {
   0 <= at < end <= balls.size
     and balls[at].old_effect.advances_over != balls[at].new_effect.advances_over
     and every later in at..end {
-      not (balls[later].ends_over_by_old_count and balls[later].new_effect.ends_over)
+      not (balls[later].ends_old_team_over and balls[later].new_effect.ends_over)
     }
 }
