@@ -1,4 +1,10 @@
+import random
+import ./delivery { Delivery, Innings, Wicket }
+import ./drawn { any_innings, any_recorded_innings, any_table }
+import ./maiden_model { model_takeover_lines }
+import ./maiden_trace { traced_maidens }
 import ./samples { dots, innings_of, outline, replay_of, spells, standard_table }
+import ./trace_checks { lists_each_ball_once, moves_figure, shift }
 
 fn award(rows: [Text]) -> Text? {
   award_change(replay_of(rows)).map(
@@ -31,8 +37,65 @@ test "a wide that's behind both winners' maidens is listed once, and so is its r
   expect outline(change.causes[..2]) == ["2 counted", "8 shared_over"]
 }
 
-test "both scorers break a tie alike" {
+test "both scorers break a tie for best player alike" {
   expect award(dots(6) + ["Yan,Bob,fair,10,,", "Yan,Ann,fair,10,,"]) is none
+}
+
+test "every changed award is listed, and its balls explain both winners' points" (seed: Int) {
+  var rng = random.new(seed)
+  counts = any_table(edit rng)
+  replay = Replay.of(any_innings(edit rng, "1"), counts)
+  change = award_change(replay) else {
+    expect replay.old_card.best_player == best_player(replay.new_card)?.player
+    return
+  }
+
+  expect not change.causes.is_empty()
+  for player in [change.old_winner, change.new_winner] {
+    old_figures = replay.old_card.players[player]
+    batted = change.causes.filter(cause => cause.ball.delivery.batter == player)
+    bowled = change.causes.filter(cause => cause.ball.delivery.bowler == player)
+    expect old_figures.runs + shift(batted, :runs) == replay.new_card.batting(player).runs
+    expect old_figures.wickets + shift(bowled, :credited) == replay.new_card.bowling(player).wickets
+    expect old_figures.maidens + shift(bowled, :maiden) == replay.new_card.bowling(player).maidens
+  }
+}
+
+fn takeover_lines(replays: [Replay], players: [Text]) -> Set<Int> {
+  var lines = Set<Int>()
+  for replay in replays {
+    for player in players { lines.add_all(model_takeover_lines(replay, player)) }
+  }
+
+  lines
+}
+
+fn counted_lines(causes: [Cause]) -> Set<Int> {
+  Set.of(causes.filter(cause => cause.reasons.has(:counted)).map(cause => cause.ball.delivery.line))
+}
+
+test "an award only blames balls that moved the old winner's points or the new one's" (seed: Int) {
+  var rng = random.new(seed)
+  counts = any_table(edit rng)
+  for _ in 0..10 {
+    replay = Replay.of(any_recorded_innings(edit rng, "1"), counts)
+    change = award_change(replay) else continue
+    winners = [change.old_winner, change.new_winner]
+    maiden_causes = traced_maidens(replay)
+      .filter(((maidens, _)) => winners.has(maidens.player))
+      .flat_map(((_, causes)) => causes)
+
+    added = takeover_lines([replay], winners)
+    expect lists_each_ball_once(change.causes) and counted_lines(change.causes).has_all(added)
+    for cause in change.causes {
+      for reason in cause.reasons {
+        expect winners.any(player => moves_figure(player, cause, reason))
+          or (reason == :counted and added.has(cause.ball.delivery.line))
+        expect reason is :runs | :credited
+          or maiden_causes.any(other => other.ball == cause.ball and other.reasons.has(reason))
+      }
+    }
+  }
 }
 
 fn match_award(first: [Text], second: [Text]) -> Text? {
@@ -53,4 +116,75 @@ test "a player of the match is traced to both players' balls in both innings, an
 test "both scorers break a tie for the match alike" {
   expect match_award(dots(6), ["Bob,Yan,fair,10,,"]) is none
   expect match_award(dots(1), ["Bob,Yan,fair,5,,", "Bob,Zed,fair,5,,"]) is none
+}
+
+// The same deliveries with the sides changed over, and with lines of their own.
+fn as_reply(innings: Innings, first_line: Int) -> Innings {
+  batters = Map.of_pairs([("Ann", "Zed"), ("Bob", "Yan"), ("Cy", "Xi")])
+  bowlers = Map.of(batters.entry_list(), entry => (entry.value, entry.key))
+  deliveries = innings.deliveries.map(ball => Delivery {
+    ..ball,
+    line: first_line + ball.line,
+    bowler: bowlers[ball.bowler],
+    batter: batters[ball.batter],
+    wicket: ball.wicket.map(wicket => Wicket { ..wicket, player: batters[wicket.player] }),
+  })
+
+  Innings { name: innings.name, deliveries }
+}
+
+fn old_match_points(replays: [Replay], player: Str) -> Int {
+  replays
+    .filter_map(replay => replay.old_card.players.get(player))
+    .sum(figures => figures.runs + 10 * figures.maidens + 20 * figures.wickets)
+}
+
+fn new_match_points(replays: [Replay], player: Str) -> Int {
+  replays.sum(replay => {
+    bowling = replay.new_card.bowling(player)
+    replay.new_card.batting(player).runs + 10 * bowling.maidens + 20 * bowling.wickets
+  })
+}
+
+test "every changed player of the match is listed, and its balls explain both players' points" (
+  seed: Int,
+) {
+  var rng = random.new(seed)
+  counts = any_table(edit rng)
+  first = Replay.of(any_innings(edit rng, "1"), counts)
+  second = Replay.of(as_reply(any_innings(edit rng, "2"), each(-100, 100)), counts)
+  replays = [first, second]
+  players =
+    replays.flat_map(replay => replay.new_card.batters.keys() + replay.new_card.bowlers.keys())
+  old_winner = players.max_by(player => old_match_points(replays, player))
+  new_winner = players.max_by(player => new_match_points(replays, player))
+  expect player_of_the_match(first.new_card, second.new_card)?.player == new_winner
+
+  change = match_award_change(first, second) else {
+    expect old_winner == new_winner
+    return
+  }
+
+  expect change.old_winner == old_winner
+    and change.new_winner == new_winner
+    and old_winner != new_winner
+  lines = change.causes.map(cause => cause.ball.delivery.line)
+  expect not lines.is_empty() and lines.is_sorted() and Set.of(lines).size == lines.size
+
+  winners = [change.old_winner, change.new_winner]
+  for player in winners {
+    batted = change.causes.filter(cause => cause.ball.delivery.batter == player)
+    bowled = change.causes.filter(cause => cause.ball.delivery.bowler == player)
+    gain = shift(batted, :runs) + 10 * shift(bowled, :maiden) + 20 * shift(bowled, :credited)
+    expect old_match_points(replays, player) + gain == new_match_points(replays, player)
+  }
+
+  added = takeover_lines(replays, winners)
+  expect counted_lines(change.causes).has_all(added)
+  for cause in change.causes {
+    for reason in cause.reasons {
+      expect winners.any(player => moves_figure(player, cause, reason))
+        or (reason == :counted and added.has(cause.ball.delivery.line))
+    }
+  }
 }

@@ -1,8 +1,9 @@
 import random
 import ./counting { Table }
 import ./delivery { Dismissal }
+import ./drawn { any_table }
 import ./generator
-import ./samples { any_table, deliveries, standard_csv }
+import ./samples { deliveries, standard_csv }
 import ./scoring { score }
 
 // Ann's line on the card, when Zed dismisses her and the table has these two cells for a fair ball.

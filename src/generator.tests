@@ -1,5 +1,6 @@
 import ./ball_log
-import ./samples { any_table, standard_csv, standard_table }
+import ./drawn { any_table }
+import ./samples { standard_csv, standard_table }
 import ./scoring { Card, score }
 
 test "generated innings are read back as they were written" (seed: Int) {

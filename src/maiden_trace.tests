@@ -1,4 +1,9 @@
-import ./samples { dots, outline, replay_of, spells }
+import random
+import ./delivery { Delivery, Innings, Kind }
+import ./drawn { any_innings, any_recorded_innings, any_table, by_old_count }
+import ./maiden_model { is_miscounted, model_maiden_causes }
+import ./samples { dots, outline, replay_of, spells, standard_table }
+import ./trace_checks { one_if, shift }
 
 pub fn traced_maidens(replay: Replay) -> List<(MaidenChange, List<Cause>)> {
   tracer = MaidenTracer.of(replay.balls)
@@ -78,4 +83,82 @@ test "a wide that's behind several takeovers is listed once" {
 
 test "a maiden that only ends on another ball isn't a change" {
   expect maidens(wide + dots(12)).is_empty()
+}
+
+test "every changed count of maidens is listed, with a reason for each maiden" (seed: Int) {
+  var rng = random.new(seed)
+  counts = any_table(edit rng)
+  replay = Replay.of(any_innings(edit rng, "1"), counts)
+  for player, bowling in replay.new_card.bowlers {
+    gain = bowling.maidens - replay.old_card.players[player].maidens
+    listed = traced_maidens(replay).filter(((change, _)) => change.player == player)
+    expect listed.size == one_if(gain != 0)
+    for (_, causes) in listed {
+      expect shift(causes, :maiden) == gain
+
+      // A maiden can't be its own reason.
+      expect causes[0].reasons != [:maiden]
+    }
+  }
+}
+
+test "a change in maidens lists the balls that had a part in it, and no others" (seed: Int) {
+  var rng = random.new(seed)
+  counts = any_table(edit rng)
+  for _ in 0..10 {
+    replay = Replay.of(any_recorded_innings(edit rng, "1"), counts)
+    for (change, causes) in traced_maidens(replay) {
+      expect outline(causes) == model_maiden_causes(replay, change.player)
+    }
+  }
+}
+
+// These overs were whole when they were bowled, so only a miscount can make one shared. It takes
+// six that err the same way, or two that err in opposite ways, to put the counts back in step.
+test "a maiden that's lost to miscounted deliveries names each of them" (seed: Int) {
+  var rng = random.new(seed)
+  counts = any_table(edit rng)
+  for _ in 0..10 {
+    replay = Replay.of(by_old_count(edit rng, any_innings(edit rng, "1")), counts)
+    for (change, causes) in traced_maidens(replay) {
+      named = causes.filter(cause => cause.reasons.has(:counted)).map(cause => cause.ball)
+      for at, ball in replay.balls {
+        is_lost = ball.old_effect.ends_maiden and not ball.new_effect.ends_maiden
+        if not is_lost or ball.delivery.bowler != change.player { continue }
+        miscounted = replay.balls[..at + 1].filter(earlier => is_miscounted(earlier))
+        ways = Set.of(miscounted.map(earlier => earlier.new_effect.advances_over))
+        if miscounted.size < 6 and ways.size == 1 {
+          expect miscounted.all(earlier => named.has(earlier))
+        }
+      }
+    }
+  }
+}
+
+// Overs that leave nothing over for either scorer, and hold no maiden. The bowlers share them in
+// any way, and each bowls a multiple of six fair balls and of six wides.
+fn any_settled_overs(edit rng: random.Rng) -> List<Delivery> {
+  one_run = Delivery { line: -1, bowler: "Wu", batter: "Ann", kind: :fair, runs: 1 }
+  var deliveries = List<Delivery>()
+  for bowler in ["Zed", "Yan", "Xi"] {
+    for kind in [Kind.fair, Kind.wide] {
+      deliveries.grow_by(6 * rng.below(3), Delivery { ..one_run, bowler, kind })
+    }
+  }
+
+  rng.shuffle(edit deliveries)
+  deliveries + List.filled(6, one_run)  // This over takes in any wides at the end.
+}
+
+fn maiden_traces(deliveries: [Delivery]) -> Map<Text, List<Text>> {
+  replay = Replay.of(Innings { name: "1", deliveries }, standard_table())
+  Map.of(traced_maidens(replay), ((change, causes)) => (change.player, outline(causes)))
+}
+
+test "earlier overs that are settled make no difference to a maiden's trace" (seed: Int) {
+  var rng = random.new(seed)
+  for _ in 0..5 {
+    deliveries = any_innings(edit rng, "1").deliveries
+    expect maiden_traces(any_settled_overs(edit rng) + deliveries) == maiden_traces(deliveries)
+  }
 }

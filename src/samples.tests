@@ -1,9 +1,8 @@
 // Inputs that several modules' tests share.
-import random
 import ./ball_log
 import ./cause { Cause }
-import ./counting { Charge, Recipient, Rule, Table }
-import ./delivery { Delivery, Dismissal, Innings, Kind }
+import ./counting { Table }
+import ./delivery { Delivery, Innings }
 import ./fixtures
 import ./matches { Match }
 import ./replay { Replay }
@@ -12,27 +11,6 @@ import ./scoring { Card, score }
 pub const standard_csv: Str = embed "../tables/standard.csv"
 
 pub fn standard_table() -> Table { Table.parse(standard_csv) }
-
-// Half the time it's the standard table, and otherwise each row is random.
-pub fn any_table(edit rng: random.Rng) -> Table {
-  if rng.chance(0.5) { return standard_table() }
-  var rules = List<Rule>()
-  for kind in Kind.all {
-    bowler_wickets = Dismissal.all.filter(_ => rng.chance(0.5))
-    rules.push(Rule {
-      kind,
-      is_bowled_again: rng.chance(0.3),
-      is_faced: rng.chance(0.7),
-      penalty: if rng.chance(0.7) { 0 } else { rng.between(1, 2) },
-      runs_to: Recipient.all[rng.below(2)],
-      bowler_concedes: [Charge.all, Charge.penalty, Charge.nothing][rng.below(3)],
-      bowler_wickets,
-      other_wickets: Dismissal.all.filter(how => not bowler_wickets.has(how)),
-    })
-  }
-
-  Table { rules }
-}
 
 pub const log_header = "innings,bowler,batter,delivery,runs,dismissal,out\n"
 

@@ -1,3 +1,5 @@
+import random
+import ./drawn { any_innings, any_table }
 import ./samples { card_of, deliveries, dots, standard_csv }
 
 test "a wide is an extra that the bowler pays for, and is neither bowled nor faced" {
@@ -65,4 +67,41 @@ test "an over that two bowlers share is nobody's maiden" {
   expect maidens(dots(3) + dots(3, "Yan")) == [0, 0]
   expect maidens(dots(2) + dots(1, "Yan") + dots(3)) == [0, 0]
   expect maidens(dots(3) + dots(9, "Yan")) == [0, 1]
+}
+
+// Cuts the innings into overs, and looks at each whole one.
+fn model_maidens(player: Str, deliveries: [Delivery], counts: Table) -> Int {
+  var maidens = 0, over = List<Delivery>()
+  for ball in deliveries {
+    over.push(ball)
+    if over.count(each => not counts.rule(each.kind).is_bowled_again) < 6 { continue }
+    if over.all(each => each.bowler == player and costs_nothing(each, counts.rule(each.kind))) {
+      maidens += 1
+    }
+
+    over.clear()
+  }
+
+  maidens
+}
+
+fn costs_nothing(ball: Delivery, rule: Rule) -> Bool {
+  rule.bowler_concedes == :nothing
+    or (rule.penalty == 0 and (rule.bowler_concedes == :penalty or ball.runs == 0))
+}
+
+test "maidens, balls faced and outs match a plain count" (seed: Int) {
+  var rng = random.new(seed)
+  counts = any_table(edit rng)
+  deliveries = any_innings(edit rng, "1").deliveries
+  card = score(deliveries, counts)
+  for player in ["Zed", "Yan", "Xi"] {
+    expect card.bowling(player).maidens == model_maidens(player, deliveries, counts)
+  }
+
+  for player in ["Ann", "Bob", "Cy"] {
+    faced = deliveries.count(ball => ball.batter == player and counts.rule(ball.kind).is_faced)
+    expect card.batting(player).balls == faced
+    expect card.batting(player).outs == deliveries.count(ball => ball.wicket?.player == player)
+  }
 }
