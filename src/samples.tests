@@ -17,10 +17,11 @@ pub const log_header = "innings,bowler,batter,delivery,runs,dismissal,out\n"
 pub const matches_header =
   "match,overs,wickets,first_side,first_innings,second_side,second_innings\n"
 
-// Reads one innings from rows such as "Zed,Ann,wide,1,,", which leave out the innings column.
+// The lines of a file of deliveries, from rows such as "Zed,Ann,wide,1,," that have no innings.
+pub fn in_innings(name: Str, rows: [Text]) -> Text { rows.map(row => "{name},{row}\n").join("") }
+
 pub fn deliveries(rows: [Text]) -> List<Delivery> {
-  text = log_header + rows.map(row => "1,{row}\n").join("")
-  ball_log.parse(text, standard_table())[0].deliveries
+  ball_log.parse(log_header + in_innings("1", rows), standard_table())[0].deliveries
 }
 
 pub fn card_of(rows: [Text]) -> Card { score(deliveries(rows), standard_table()) }
@@ -30,9 +31,9 @@ pub fn dots(count: Size, bowler: Str = "Zed") -> List<Text> {
   List.filled(count, "{bowler},Ann,fair,0,,")
 }
 
-// Rows for spells such as "Z:w00 Y:4b", all to Ann. A digit is a fair ball's runs, w is a wide, n a
-// no-ball and b a bye.
-pub fn spells(text: Str) -> List<Text> {
+// Rows for spells such as "Z:w00 Y:4b", all to one batter. A digit is a fair ball's runs, w is a
+// wide, n a no-ball and b a bye.
+pub fn spells(text: Str, batter: Str = "Ann") -> List<Text> {
   var rows = List<Text>()
   for spell in text.words() {
     (bowler, some(balls)) = spell.cut(':') else panic("a spell begins with its bowler")
@@ -44,7 +45,7 @@ pub fn spells(text: Str) -> List<Text> {
         else => "fair,{ball}"
       }
 
-      rows.push("{bowler},Ann,{cells},,")
+      rows.push("{bowler},{batter},{cells},,")
     }
   }
 
@@ -57,8 +58,7 @@ pub fn replay_of(rows: [Text]) -> Replay {
 
 // Reads a match's innings, "1" and "2", from rows like those above. One with no rows wasn't played.
 pub fn innings_of(first: [Text], second: [Text]) -> List<Innings> {
-  rows = first.map(row => "1,{row}\n") + second.map(row => "2,{row}\n")
-  ball_log.parse(log_header + rows.join(""), standard_table())
+  ball_log.parse(log_header + in_innings("1", first) + in_innings("2", second), standard_table())
 }
 
 // A match between Reds and Blues, of one over and two wickets.
