@@ -92,3 +92,19 @@ test "however a heading is laid out, it's refused only if a name is repeated" (s
 
   expect rows_read("{start}{heading}\n{row}\n") == [expected]
 }
+
+test "the heading is the first line that isn't blank, and may start with a byte-order mark" {
+  expect rows_read("\n\u{feff}name,runs\nAnn,4\n") == ["3: Ann 4"]
+  expect rows_read(each("", "\n\n", " \nname,runs\n", "\n\u{feff}\nname,runs\n"))
+    == ["there's no name column"]
+}
+
+test "a mistake's line counts the blank lines above the heading" {
+  expect rows_read("\n\nname,ru\"ns\n")[0].contains(", on line 3")
+  expect rows_read("\n\nname,runs\nAnn,4,\n")[0].ends_with(", on line 4")
+  expect rows_read("\n\nname,runs\nAnn,four\n")[0].ends_with(", on line 4")
+}
+
+test "a heading is refused for its first mistake, even if it leaves a quote open too" {
+  expect rows_read("name,ru\"ns,\"note\n")[0].starts_with("an unquoted cell contains a quote")
+}
