@@ -3,6 +3,8 @@
 import unicode
 import ./input { bad_line }
 
+const padding = ascii_set(" \t")
+
 // Each spelling that's been met, and its plain form, leads to the name as it was first written.
 pub type Names { by_spelling: Map<Text, Text> }
 
@@ -11,8 +13,11 @@ pub fn Names.new() -> Names { Names { by_spelling: Map() } }
 pub fn Names.read(edit self, line: Int, column: Str, cell: Str) -> Text {
   if @by_spelling.get(cell) is some(name) { return name }
 
+  // The cell is trimmed again, since a mark at either end will have kept the padding beside it.
+  unmarked = without_direction_marks(cell)
+  spelling = unmarked.trim_chars(padding)
+
   // Names are printed in reports, so they mustn't be able to break a line or control a terminal.
-  spelling = without_direction_marks(cell)
   if looks_empty(spelling) or spelling.chars.any(char => char.is_unsafe_to_print()) {
     fail bad_line(line, "{column}: must be a name, with no control characters")
   }
@@ -22,17 +27,14 @@ pub fn Names.read(edit self, line: Int, column: Str, cell: Str) -> Text {
   name
 }
 
-const padding = ascii_set(" \t")
-
-// These often come with a pasted Urdu, Arabic or Hebrew name. One at either end of a cell will have
-// kept the spaces and tabs beside it from being trimmed.
+// These often come with a pasted Urdu, Arabic or Hebrew name.
 fn without_direction_marks(cell: Str) -> Text {
   var text = ""
   for char in cell.chars {
     if char is not '\u{200e}' | '\u{200f}' | '\u{61c}' { text.push_char(char) }
   }
 
-  text.trim_chars(padding)
+  text
 }
 
 pub fn looks_empty(cell: Str) -> Bool {
