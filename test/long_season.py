@@ -1,16 +1,17 @@
 #!/usr/bin/env python3
 """Runs a long season through the built program, and checks what it prints against a plain scorer.
 
-The scorer is written from the laws of cricket, and doesn't read the table.
+The scorer is written from the laws of cricket, and doesn't read the table. It shares nothing with
+report_model.py, so that one slip can't be in both.
 """
 import csv
-import os
-import subprocess
 from collections import Counter, defaultdict
 from itertools import groupby
 from pathlib import Path
 
-TABLE = Path(__file__).resolve().parent.parent / "tables" / "standard.csv"
+from harness import STANDARD_TABLE, expect_lines, run
+
+TABLE = ["--table", STANDARD_TABLE]
 SEASON = ["--seed", "11", "--innings", "2000", "--overs", "50"]
 BOWLED_AGAIN = {"wide", "no_ball", "no_ball_bye"}
 BOWLERS_WICKETS = {"bowled", "caught", "lbw", "stumped", "hit_wicket"}
@@ -24,11 +25,6 @@ SCOREBOOK = {
     "run_out": "run out",
     "obstructing": "obstructing the field",
 }
-
-
-def run(*arguments):
-    command = [os.environ["PROGRAM"], *arguments, "--table", TABLE]
-    return subprocess.run(command, check=True, stdout=subprocess.PIPE, text=True).stdout
 
 
 def overs(balls):
@@ -102,17 +98,14 @@ def expected_lines(rows):
         yield f"{bowling_line(name, b)} {averages}"
 
 
-deliveries = run("generate", *SEASON)
+deliveries = run("generate", *TABLE, *SEASON)
 Path("season.csv").write_text(deliveries)
 
-printed = [" ".join(line.split()) for line in run("figures", "season.csv").splitlines() if line]
-expected = list(expected_lines(csv.DictReader(deliveries.splitlines())))
-for printed_line, expected_line in zip(printed, expected):
-    assert printed_line == expected_line, f"{printed_line!r} should be {expected_line!r}"
-assert len(printed) == len(expected)
+printed = [" ".join(line.split()) for line in run("figures", "season.csv", *TABLE).splitlines() if line]
+expect_lines("figures", printed, list(expected_lines(csv.DictReader(deliveries.splitlines()))))
 
-report = run("compare", *SEASON)
-assert report == run("compare", "season.csv")
+report = run("compare", *TABLE, *SEASON)
+assert report == run("compare", "season.csv", *TABLE)
 lines = report.splitlines()
 assert all(int(line.split()[-1]) > 0 for line in lines[-6:]), "every kind of figure should change"
 for line, following in zip(lines, lines[1:]):

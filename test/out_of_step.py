@@ -1,19 +1,17 @@
 #!/usr/bin/env python3
 """Compares long innings in which the old count of the overs never gets back in step with the new."""
-import os
-import subprocess
 from pathlib import Path
 
-TABLE = Path(__file__).resolve().parent.parent / "tables" / "standard.csv"
+from harness import DELIVERIES_HEADING, STANDARD_TABLE, file_text, run
+
 OVERS = 20_000
 CELLS = {"w": "wide,0", "0": "fair,0", "4": "fair,4"}
 
 
 def compare(spells, *options):
-    rows = [f"1,{bowler},Ann,{CELLS[ball]},,\n" for bowler, balls in [("X", "w44444"), *spells] for ball in balls]
-    Path("balls.csv").write_text("innings,bowler,batter,delivery,runs,dismissal,out\n" + "".join(rows))
-    command = [os.environ["PROGRAM"], "compare", "balls.csv", "--table", TABLE, *options]
-    return subprocess.run(command, check=True, stdout=subprocess.PIPE, text=True, timeout=60).stdout
+    rows = [f"1,{bowler},Ann,{CELLS[ball]},," for bowler, balls in [("X", "w44444"), *spells] for ball in balls]
+    Path("balls.csv").write_text(file_text(DELIVERIES_HEADING, rows))
+    return run("compare", "balls.csv", "--table", STANDARD_TABLE, *options, timeout=60)
 
 
 # One wide costs each of many bowlers a maiden.

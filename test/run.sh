@@ -1,29 +1,25 @@
 #!/bin/sh
 # Runs the built program on the examples. It starts in an empty folder.
 set -eu
-project=$(dirname "$0")/..
-table=$project/tables/standard.csv
+examples=$(dirname "$0")/../examples
+table=$(dirname "$0")/../tables/standard.csv
 
-"$PROGRAM" figures "$project/examples/short.csv" --table "$table" > figures.txt
-diff "$project/examples/short.figures.txt" figures.txt
+# Takes the name of the example's output, and then the command.
+check() {
+  expected=$examples/$1
+  shift
+  "$PROGRAM" "$@" --table "$table" > output.txt
+  diff "$expected" output.txt
 
-"$PROGRAM" compare "$project/examples/short.csv" --table "$table" > compare.txt
-diff "$project/examples/short.compare.txt" compare.txt
-
-"$PROGRAM" results "$project/examples/league.csv" --table "$table" --matches "$project/examples/league.matches.csv" > results.txt
-diff "$project/examples/league.results.txt" results.txt
-
-# Output that couldn't be written is never taken for success.
-if [ -w /dev/full ]; then
-  for command in figures compare; do
+  # Output that couldn't be written is never taken for success.
+  if [ -w /dev/full ]; then
     status=0
-    "$PROGRAM" $command "$project/examples/short.csv" --table "$table" > /dev/full 2> error.txt || status=$?
+    "$PROGRAM" "$@" --table "$table" > /dev/full 2> error.txt || status=$?
     [ "$status" -eq 3 ]
     grep -q 'the output is incomplete' error.txt
-  done
+  fi
+}
 
-  status=0
-  "$PROGRAM" results "$project/examples/league.csv" --table "$table" --matches "$project/examples/league.matches.csv" > /dev/full 2> error.txt || status=$?
-  [ "$status" -eq 3 ]
-  grep -q 'the output is incomplete' error.txt
-fi
+check short.figures.txt figures "$examples/short.csv"
+check short.compare.txt compare "$examples/short.csv"
+check league.results.txt results "$examples/league.csv" --matches "$examples/league.matches.csv"

@@ -1,24 +1,19 @@
 #!/usr/bin/env python3
 """Checks all that `results` and `compare --matches` print, and what they refuse, against a plain model.
 
-The model is written from the rules in NOTES.md, and works in exact fractions of an over. It takes
-each ball's effect, and the traces, from the model in whole_report.py.
+The model is written from the rules in README.md and NOTES.md, and works in exact fractions of an
+over. It takes each ball's effect, and the traces, from the model in report_model.py.
 """
 import csv
-import os
 import random
-import subprocess
 from collections import Counter, defaultdict
 from fractions import Fraction
 from pathlib import Path
 
-from whole_report import (
-    DISMISSALS, KINDS, STANDARD, any_table, best_player, expect_lines, grouped, mark_overs,
-    read_balls, report, run, sides, total,
-)
+from harness import DELIVERIES_HEADING, MATCHES_HEADING, STANDARD_TABLE, attempt, expect_lines, file_text, run
+from random_tables import DISMISSALS, KINDS, any_table
+from report_model import best_player, grouped, mark_overs, read_balls, report, sides, total
 
-DELIVERIES_HEADING = "innings,bowler,batter,delivery,runs,dismissal,out"
-MATCHES_HEADING = "match,overs,wickets,first_side,first_innings,second_side,second_innings"
 FILES = ["deliveries.csv", "--table", "table.csv", "--matches", "matches.csv"]
 
 
@@ -104,8 +99,8 @@ def standings_lines(records):
 
 def expect_refusal(label, message):
     for command in ("results", "compare"):
-        done = subprocess.run([os.environ["PROGRAM"], command, *FILES], capture_output=True, text=True)
-        assert (done.returncode, done.stdout, done.stderr) == (1, "", message), f"{label}: {done}"
+        done = attempt(command, *FILES)
+        assert done == (1, "", message), f"{label}: {done}"
     return message
 
 
@@ -129,10 +124,10 @@ def check(label, deliveries, table, matches):
         lines += printed
 
     lines += standings_lines(records)
-    expect_lines(label, run("results", *FILES), lines)
+    expect_lines(label, run("results", *FILES).splitlines(), lines)
     traces, summary = report(deliveries, table, decided)
-    expect_lines(label, run("compare", *FILES), traces + summary)
-    expect_lines(label, run("compare", *FILES, "--summary"), summary)
+    expect_lines(label, run("compare", *FILES).splitlines(), traces + summary)
+    expect_lines(label, run("compare", *FILES, "--summary").splitlines(), summary)
     return "\n".join(lines + traces)
 
 
@@ -153,14 +148,14 @@ def any_innings(rng, table, match, name, batting, bowling, first):
             out = rng.choice([batter, other]) if how == "run_out" else batter
             batting = [player for player in batting if player != out]
         rows.append(f"{name},{bowler},{batter},{kind},{scored},{how},{out}")
-        balls += read_balls(f"{DELIVERIES_HEADING}\n{rows[-1]}", table)
+        balls += read_balls(file_text(DELIVERIES_HEADING, rows[-1:]), table)
         if rng.random() < 0.03:
             break
     return rows, balls
 
 
 def any_league(rng, table):
-    matches, all_innings = [MATCHES_HEADING], []
+    matches, all_innings = [], []
     for number in rng.sample(range(100), rng.choice([1, 3, 12])):
         match = {"overs": rng.randint(1, 3), "wickets": rng.randint(1, 3)}
         names = rng.sample(["Reds", "Blues", "Greens", "Whites", "Golds"], 2)
@@ -172,24 +167,25 @@ def any_league(rng, table):
             all_innings.append(rows)
         matches.append(f"m{number},{match['overs']},{match['wickets']},{names[0]},{played[0]},{names[1]},{played[1]}")
     rng.shuffle(all_innings)
-    return "\n".join([DELIVERIES_HEADING, *sum(all_innings, []), ""]), table, "\n".join([*matches, ""])
+    return file_text(DELIVERIES_HEADING, sum(all_innings, [])), table, file_text(MATCHES_HEADING, matches)
 
 
 def longest_match():
     """Both sides bat for 999 overs, and lose their 999th wicket on the last ball."""
-    rows = [DELIVERIES_HEADING]
+    rows = []
     for batting, bowling, scored in ("A", "B", 255), ("B", "A", 1):
         for ball in range(6 * 999):
             how, out = ("run_out", f"{batting}{ball // 6}") if ball % 6 == 5 else ("", "")
             rows.append(f"{batting},{bowling}{ball // 6},{batting}{ball // 6},fair,{scored},{how},{out}")
-    return "\n".join([*rows, ""]), STANDARD.read_text(), f"{MATCHES_HEADING}\nlong,999,999,Reds,A,Blues,B\n"
+    matches = file_text(MATCHES_HEADING, ["long,999,999,Reds,A,Blues,B"])
+    return file_text(DELIVERIES_HEADING, rows), STANDARD_TABLE.read_text(), matches
 
 
 assert "Reds won by 1,522,476 runs" in check("the longest match", *longest_match())
 
-season = run("generate", "--table", STANDARD, "--seed", "5", "--innings", "200")
+made_up = run("generate", "--table", STANDARD_TABLE, "--seed", "5", "--innings", "200")
 rows = [f"m{at},20,10,Home{at % 3},{2 * at + 1},Away{at % 5},{2 * at + 2}" for at in range(100)]
-seen = check("a made-up season", season, STANDARD.read_text(), "\n".join([MATCHES_HEADING, *rows, ""]))
+seen = check("a made-up season", made_up, STANDARD_TABLE.read_text(), file_text(MATCHES_HEADING, rows))
 for seed in range(200):
     rng = random.Random(seed)
     seen += check(f"seed {seed}", *any_league(rng, any_table(rng)))
