@@ -73,6 +73,9 @@ pub fn Match.of(fixture: Fixture, all_innings: [Innings], counts: Table) -> Matc
     else => succeeds
   }
 
+  // Each innings is gone through twice. `Score.of` checks the running score before every delivery,
+  // to refuse the first that's late. Scoring a card refuses nothing, but gives each player's
+  // figures, which are needed to check the sides and to pick the player of the match.
   var scores = List<Score>()
   for at in fixture.innings {
     scores.push(Score.of(all_innings[at], counts, fixture.format, scores.first()?.runs))
