@@ -1,6 +1,6 @@
 // The new figures, laid out for people to read.
-import unicode
 import ./award { best_player }
+import ./columns { layout }
 import ./figures { average_text, overs_text }
 import ./scoring { Card, HowOut }
 import ./season { Season }
@@ -84,11 +84,4 @@ pub fn season_text(season: Season) -> Text {
   }
 
   "All innings\n\n{layout(batting_rows)}\n{layout(bowling_rows)}"
-}
-
-// The first row is the heading. Names go on the left, and the numbers under it on the right.
-pub fn layout(rows: [List<Text>]) -> Text {
-  var alignments = List.filled(rows[0].size, unicode.Align.right)
-  alignments[0] = :left
-  unicode.format_table(rows, alignments)
 }

@@ -1,11 +1,11 @@
 // What changed and why, laid out for people to read.
-import unicode
 import ./average_trace { AverageChange }
 import ./award_trace { AwardChange }
 import ./cause { Cause, Reason }
+import ./columns { layout }
 import ./comparison { Section, Summary }
 import ./delivery { Delivery }
-import ./figures { Average, overs_text }
+import ./figures { average_text, overs_text }
 import ./maiden_trace { MaidenChange, MaidenTracer }
 import ./replay { Ball, Replay }
 
@@ -40,8 +40,7 @@ pub fn summary_text(summary: Summary) -> Text {
   for measure, count in summary.averages { rows.push(["  {measure.title}", "{count}"]) }
 
   deliveries = summary.deliveries.with_noun("delivery", "deliveries")
-  "Figures that changed in {summary.innings} innings, of {deliveries}\n"
-    + unicode.format_table(rows, [:left, :right])
+  "Figures that changed in {summary.innings} innings, of {deliveries}\n" + layout(rows)
 }
 
 fn innings_heading(innings: Replay) -> Text {
@@ -65,10 +64,10 @@ fn award_text(title: Str, change: AwardChange) -> Text {
 
 fn average_change_text(change: AverageChange) -> Text {
   title = "{change.measure.title} of {change.player}"
-  change_text(title, value_text(change.old_average), value_text(change.new_average), change.causes)
+  old_value = average_text(change.old_average, if_missing: "none")
+  new_value = average_text(change.new_average, if_missing: "none")
+  change_text(title, old_value, new_value, change.causes)
 }
-
-fn value_text(average: Average?) -> Text { average.map(known => known.text()) else "none" }
 
 fn change_text(title: Str, old_value: Str, new_value: Str, causes: [Cause]) -> Text {
   var text = "  {title}: {old_value} -> {new_value}\n"

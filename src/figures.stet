@@ -78,7 +78,9 @@ fn ratio(amount: Int, divisor: Int) -> Average? {
   if divisor == 0 { none } else { Average.units(100 * amount / divisor) }
 }
 
-pub fn average_text(average: Average?) -> Text { average.map(known => known.text()) else "-" }
+pub fn average_text(average: Average?, if_missing: Str = "-") -> Text {
+  average.map(known => known.text()) else if_missing
+}
 
 // Writes 27 balls as "4.3".
 pub fn overs_text(balls: Int) -> Text {

@@ -1,5 +1,5 @@
 // The results and the standings, laid out for people to read.
-import ./card_report { layout }
+import ./columns { layout }
 import ./figures { overs_text }
 import ./matches { Match }
 import ./run_rate { rate_text }
