@@ -29,14 +29,14 @@ pub fn MaidenTracer.of(balls: [Ball]) -> MaidenTracer {
 }
 
 pub fn MaidenTracer.causes(self, change: MaidenChange) -> List<Cause> {
-  own = own_causes(@by_bowler[change.player].map(at => @balls[at]))
+  own = maiden_causes(@by_bowler[change.player].map(at => @balls[at]))
   merge_by_ball(own + @takeovers.causes(own))
 }
 
 // Works back through one bowler's balls, from each that ends a maiden for only one of the scorers.
 // The reason is either a run in that over, or a ball that put the two scorers' overs out of step,
 // which can be any since they last started an over together.
-fn own_causes(balls: [Ball]) -> List<Cause> {
+fn maiden_causes(balls: [Ball]) -> List<Cause> {
   // **A ball is only blamed for what's true of it, on the way to a maiden that changed, and for
   // its runs only if its own over is a maiden for one of the scorers.**
   claim every cause in result {
